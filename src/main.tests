@@ -1,0 +1,68 @@
+// These tests run the real main on a simulated network and clock.
+import tasks
+import server/scenarios { checkpoint, close, send_sigterm, wait, write_bytes }
+
+with scenarios
+
+fn with_server(scenario: fn()) {
+  scenarios.run(main, settings: ["--listen", "127.0.0.1:8090"], scenario)
+}
+
+// Sends text on the named connection, which stays open, and returns what arrives straight away.
+fn send(connection: Str, text: Str) -> Text {
+  write_bytes(connection, text, 200ms).bytes().utf8_lossy()
+}
+
+fn join(name: Str) { expect send(name, "{name}\n").contains("Welcome") }
+
+test "a player is asked again until their name is good and free" {
+  with_server(() => {
+    expect send("a", "") == "WHOEVER SHOUTED LAST\nWhat's your name?\n"
+    expect send("a", "ann\r\n").starts_with("Welcome, Ann.")
+    expect send("b", "a n n\n").ends_with("A name is 2 to 12 letters, from a to z. What's yours?\n")
+    expect send("b", "ANN\n") == "That name is taken. What else do they call you?\n"
+    expect send("b", "bob\n").starts_with("Welcome, Bob.")
+    expect send("a", "who\n").contains("Bob")
+  })
+}
+
+test "of players who ask for one name at once, just one gets it" {
+  with_server(() => {
+    replies = simulate(only: [], () => tasks.map_index(3, i => send("client-{i}", "ann\n")))
+    expect replies.count(reply => reply.contains("Welcome, Ann.")) == 1
+    expect replies.count(reply => reply.contains("That name is taken.")) == 2
+  })
+}
+
+test "a name is free again however its player leaves" {
+  with_server(() => {
+    join("ann")
+    match each("quit", "hang up", "long line") {
+      "quit" => expect send("ann", "quit\n").ends_with("You go home. Bye!\n")
+      "hang up" => close("ann")
+      else => expect send("ann", "{"x".repeat(600)}\n").ends_with("That line is too long. Bye!\n")
+    }
+
+    wait(100ms)
+    expect send("other", "ann\n").contains("Welcome, Ann.")
+  })
+}
+
+test "a mistyped command doesn't end the game" {
+  with_server(() => {
+    join("ann")
+    expect send("ann", "\nwoh\n").contains("That isn't a command.")
+    expect send("ann", "WHO\n").contains("Ann")
+  })
+}
+
+test "a shutdown says goodbye, and doesn't wait for a player" {
+  with_server(() => {
+    join("ann")
+    since = checkpoint()
+    send_sigterm()
+    expect since.exit_codes() == [0]
+    expect checkpoint().at - since.at < 1000
+    expect send("ann", "").ends_with("The playground is closing. Bye!\n")
+  })
+}

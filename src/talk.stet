@@ -1,0 +1,83 @@
+// Handles one connection: it asks for a name, and then passes lines in and notices out.
+import net
+import shared_state
+import tasks
+import server/listener
+import ./child { Id }
+import ./commands
+import ./state { Shared }
+
+const max_line_size = 512
+const player_idle_timeout = 30m
+
+pub const options: listener.Options = listener.Options {
+  max_connections: 100,
+  files_per_connection: 0,
+  memory_per_connection: 4 * state.max_outbox_size,
+  shutdown_timeout: 4s,
+  limits: tasks.Limits { cpu: :per_slice(10s), memory: 64 << 20 },
+}
+
+// However the connection ends, its Player is dropped, which takes the child off the playground.
+unique type Player { id: Id } cleanup leave(id)
+
+fn leave(id: Id) {
+  shared_state.change(Shared, (shared, tx) => shared.leave(edit tx, id))
+}
+
+pub fn handle_connection(edit connection: listener.Connection) {
+  connection.send("WHOEVER SHOUTED LAST\nWhat's your name?\n")
+  loop {
+    connection.mark_idle()
+    name = child.parse_name(connection.read_line(max_line_size).utf8_lossy().trim()) else {
+      connection.send("A name is 2 to 12 letters, from a to z. What's yours?\n")
+      continue
+    }
+
+    id = shared_state.change(Shared, (shared, _) => shared.join(name)) else {
+      connection.send("That name is taken. What else do they call you?\n")
+      continue
+    }
+
+    player = Player { id }
+    connection.send("{commands.welcome(name)}\n")
+    return play(edit connection, player)
+  }
+}
+
+fn play(edit connection: listener.Connection, player: Player) {
+  id = player.id
+  connection.idle_timeout = player_idle_timeout
+  loop {
+    outbox = shared_state.change(Shared, (shared, _) => shared.take_outbox(id))
+    connection.send(outbox.text)
+    if outbox.is_last { return }
+
+    connection.mark_idle()
+    bytes = connection.read_line_or(
+      max_line_size,
+      state.output_added.derive(id),
+      () => shared_state.read(Shared, shared => shared.has_output(id)),
+    ) else continue
+
+    line = bytes.utf8_lossy().trim().lower_ascii()
+    if line == "quit" { return connection.send("You go home. Bye!\n") }
+    shared_state.change(
+      Shared,
+      (shared, tx) => shared.play(edit tx, game => commands.run(edit game, id, line)),
+    )
+  }
+}
+
+// The listener calls this whenever a connection ends, unless handle_connection returned normally.
+pub fn send_goodbye(socket: net.Conn, reason: listener.EndReason) {
+  line = match reason {
+    :full => "The playground is full. Try again later.\n"
+    :draining => "The playground is closing. Bye!\n"
+    :idle => "You've been quiet for so long that you're called home. Bye!\n"
+    :too_long => "That line is too long. Bye!\n"
+    :stopped(_) | :closed | :aborted => return
+  }
+
+  _ = Net.write(socket, line)
+}
