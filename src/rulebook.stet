@@ -1,0 +1,50 @@
+// The rules that are going round. Children remember only a rule's number, so its wording and age
+// are kept in just one place.
+import ./child { Id }
+import ./grammar { Utterance }
+import ./rule { Terms }
+
+// Numbers count up and are never used again, so the newer of two rules has the greater number.
+pub type Number = Int
+
+pub type Rule {
+  pub readonly number: Number,
+  pub readonly wording: Text,
+  pub readonly terms: Terms,
+  pub readonly author: Id,
+}
+
+pub type Rulebook { pub readonly rules: List<Rule> = [], pub readonly next_number: Number = 1 }
+  // No two rules are the same age, or mean the same.
+  claim every i in 0..@rules.size { @rules[i].number < @next_number }
+  claim every i in 0..@rules.size {
+    every j in 0..i {
+      @rules[j].number < @rules[i].number and @rules[j].terms != @rules[i].terms
+    }
+  }
+
+pub fn Rulebook.new() -> Rulebook { Rulebook {} }
+
+// Returns the rule that a shout amounts to, which is a new one only if none means the same.
+pub fn Rulebook.record(edit self, said: Utterance, author: Id) -> Rule {
+  claim result.terms == said.terms and @rules.has(result)
+
+  // Repeating a rule never changes its wording or makes it newer.
+  claim every earlier in old @rules {
+    if earlier.terms == said.terms { result == earlier and self == old self }
+  }
+
+  // Any other shout makes the newest rule, in the shouter's words, and leaves the rest alone.
+  claim if every earlier in old @rules { earlier.terms != said.terms } {
+    result.wording == said.wording
+      and result.author == author
+      and result.number == old @next_number
+      and @rules == old @rules + [result]
+  }
+
+  if @rules.first_where(each => each.terms == said.terms) is some(earlier) { return earlier }
+  made = Rule { number: @next_number, wording: said.wording, terms: said.terms, author }
+  @next_number += 1
+  @rules.push(made)
+  made
+}
