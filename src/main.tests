@@ -56,6 +56,17 @@ test "a mistyped command doesn't end the game" {
   })
 }
 
+test "the game goes on while a player says nothing" {
+  with_server(() => {
+    join("ann")
+    expect send("ann", "go yard\n").contains("17 steps away")
+    wait(7s)
+    expect not send("ann", "").contains("You reach the yard.")
+    wait(2s)
+    expect send("ann", "").contains("You reach the yard.")
+  })
+}
+
 test "a shutdown says goodbye, and doesn't wait for a player" {
   with_server(() => {
     join("ann")

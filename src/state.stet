@@ -51,3 +51,14 @@ pub fn State.has_output(self, id: Id) -> Bool { @outboxes.at(id).text != "" }
 pub fn State.take_outbox(edit self, id: Id) -> Outbox {
   replace(edit @outboxes.at_to_edit(id), Outbox {})
 }
+
+// Runs the game until the server stops. A tick that panics is dropped, and the next is tried.
+pub fn keep_playing() {
+  while tasks.sleep(playground.tick_length) is :woke {
+    tasks.isolated(() => {
+      shared_state.change(Shared, (shared, tx) => shared.play(edit tx, game => game.tick()))
+    }) catch why {
+      Log.line("a tick failed: {why}")
+    }
+  }
+}
