@@ -1,6 +1,12 @@
 // One child on the playground.
 import ./ground { Direction, Spot }
-import ./rule { Gait }
+import ./rule { Gait, Situation }
+import ./rulebook { Number }
+
+pub const full_breath = 100
+const out_of_breath_below = 30
+
+pub type Breath = Int where 0 <= it <= full_breath
 
 // An id is never used again, so it can't come to mean a later child with the same name.
 pub type Id = Int
@@ -11,21 +17,59 @@ pub type Order = stay | head(Direction) | go_to(Spot) | chase(Id)
 pub type Child {
   pub readonly id: Id,
   pub readonly name: Text,
+  // Every command copies the playground, so what can grow large is Frozen.
+  pub readonly heard: Frozen<Set<Number>>,
+  pub readonly breath: Breath = full_breath,
   pub spot: Spot,
   pub order: Order = :stay,
   pub is_moving: Bool = false,
   pub is_hopping: Bool = false,
 }
 
-pub fn Child.new(id: Id, name: Str, spot: Spot) -> Child { Child { id, name, spot } }
+pub fn Child.new(id: Id, name: Str, spot: Spot) -> Child {
+  Child { id, name, heard: Frozen.of(Set<Number>()), spot }
+}
 
 pub fn Child.gait(self) -> Gait {
   if @is_hopping { :hopping } else if @is_moving { :running } else { :still }
 }
 
+pub fn Child.is_out_of_breath(self) -> Bool { @breath < out_of_breath_below }
+
+pub fn Child.situation(self) -> Situation {
+  Situation {
+    surface: @spot.surface(),
+    gait: @gait(),
+    has_ball: false,
+    is_out_of_breath: @is_out_of_breath(),
+  }
+}
+
 // How many steps the child may take in a tick.
 pub fn Child.pace(self, tick: Int) -> Int {
-  if @is_hopping { tick % 2 } else { 1 }
+  if @is_hopping or @is_out_of_breath() { tick % 2 } else { 1 }
+}
+
+pub fn Child.knows(self, number: Number) -> Bool { @heard.value.has(number) }
+
+pub fn Child.hear(edit self, number: Number) {
+  claim every other: Number {
+    @knows(other) == (other == number or (old self).knows(other))
+  }
+
+  claim identical(self, Child { ..old self, heard: @heard })
+
+  if not @knows(number) { _ = @heard.edit_value(heard => heard.add(number)) }
+}
+
+pub fn Child.spend_breath(edit self, amount: Size) {
+  require amount <= @breath
+
+  @breath -= amount
+}
+
+pub fn Child.breathe(edit self) {
+  @breath = min(@breath + if @gait() == :still { 3 } else { 1 }, full_breath)
 }
 
 // Writes a name in its one spelling, such as "Ann". Returns none unless it's 2 to 12 letters, which

@@ -1,5 +1,6 @@
 // What each line from a player does.
 import ./child { Id }
+import ./grammar { Nonsense, Utterance }
 import ./ground { Direction, Place }
 import ./playground { Playground }
 
@@ -7,12 +8,15 @@ pub fn welcome(name: Str) -> Text { "Welcome, {name}." }
 
 // Does what a line asks, and tells the player how that went. The line is in lower case.
 pub fn run(edit game: Playground, id: Id, line: Str) {
-  reply: Text = match line.words().list() {
+  words = line.words().list()
+  reply: Text = match words {
     [] => return
     ["who"] => game.children.map(each => each.name).join(", ")
     ["go", .., way] => go(edit game, id, way)
     [word] if parse_direction(word) is not none => go(edit game, id, word)
     ["chase", name] => chase(edit game, id, name)
+    ["shout", ..] => shout(edit game, id, words[1..].join(" "))
+    ["repeat", number] => repeat(edit game, id, number)
     ["stop"] => {
       game.give_order(id, :stay)
       game.set_hopping(id, false)
@@ -54,4 +58,51 @@ fn chase(edit game: Playground, id: Id, word: Str) -> Text {
     else return "Nobody else here is called that."
   game.give_order(id, :chase(game.children[at].id))
   "You run after {game.children[at].name}."
+}
+
+fn shout(edit game: Playground, id: Id, text: Str) -> Text {
+  said = grammar.parse(text) catch nonsense { return explain(nonsense) }
+  call_out(edit game, id, said)
+}
+
+fn explain(nonsense: Nonsense) -> Text {
+  match nonsense {
+    :unexpected("", expected) => "A rule starts with {expected}. Try `words`."
+    :unexpected(understood, expected) =>
+      "After \"{understood}\" should come {expected}. Try `words`."
+    :flawed(:never_applies) => "That could never apply to anyone, so you save your breath."
+    :flawed(:padded) => "No padding! One of those conditions goes without saying."
+  }
+}
+
+fn repeat(edit game: Playground, id: Id, word: Str) -> Text {
+  known = game.book.rules.first_where(
+    each => word.to_int() == each.number and game.child(id).knows(each.number)
+  ) else return "You haven't heard a rule with that number. Try `rules`."
+  call_out(edit game, id, known.utterance())
+}
+
+fn call_out(edit game: Playground, id: Id, said: Utterance) -> Text {
+  made = game.shout(id, said) catch e {
+    return "That takes {e.needed} breath, and you have {e.left}. Stand still to get it back sooner."
+  }
+
+  opening = if made.is_new {
+    "You shout"
+  } else if made.learners.has(id) {
+    "Somebody thought of that first. You repeat"
+  } else {
+    "You repeat"
+  }
+
+  names = made.learners.filter(each => each != id).map(each => game.child(each).name)
+  audience: Text = if not names.is_empty() {
+    "It's news to {names.join(", ")}."
+  } else if made.listeners.is_empty() {
+    "Nobody is in earshot."
+  } else {
+    "Everyone in earshot knew it."
+  }
+
+  "{opening} {made.rule.quoted()}. {audience} Breath: {game.child(id).breath}."
 }

@@ -67,6 +67,19 @@ test "the game goes on while a player says nothing" {
   })
 }
 
+test "players who shout the same rule at once make just one rule" {
+  with_server(() => {
+    names = ["ann", "bob", "cat"]
+    for name in names { join(name) }
+    replies = simulate(only: [], () => tasks.map(names, name => {
+      send(name, "shout anyone out of breath on the sand cannot tag\n") + send(name, "")
+    }))
+
+    expect replies.count(reply => reply.contains("You shout rule")) == 1
+    expect replies.count(reply => reply.contains("You repeat rule")) == 2
+  })
+}
+
 test "a shutdown says goodbye, and doesn't wait for a player" {
   with_server(() => {
     join("ann")

@@ -1,9 +1,12 @@
 // The whole game, as one plain value. Nothing here waits or reaches a socket: what players should
 // be told is left in `notices`.
-part moving
+part moving, shouting
 
 import ./child { Child, Id, Order }
+import ./grammar { Utterance }
 import ./ground { Place, Spot }
+import ./rule { Terms }
+import ./rulebook { Number, Rule, Rulebook }
 
 pub const tick_length = 500ms
 
@@ -11,12 +14,13 @@ pub data Notice { to: Id, line: Text }
 
 pub type Playground {
   pub readonly children: List<Child> = [],
+  pub readonly book: Frozen<Rulebook>,
   now: Int = 0,  // in ticks
   next_id: Id = 1,
   notices: List<Notice> = [],
 }
 
-pub fn Playground.new() -> Playground { Playground {} }
+pub fn Playground.new() -> Playground { Playground { book: Frozen.of(Rulebook()) } }
 
 fn Playground.find(self, id: Id) -> Int? { @children.find_where(each => each.id == id) }
 
@@ -39,9 +43,15 @@ pub fn Playground.join(edit self, name: Str) -> Id? {
   id
 }
 
-pub fn Playground.leave(edit self, id: Id) { _ = @children.remove(@position_of(id)) }
+pub fn Playground.leave(edit self, id: Id) {
+  _ = @children.remove(@position_of(id))
+  @drop_forgotten_rules()
+}
 
 pub fn Playground.tick(edit self) {
   @now += 1
-  for at in 0..@children.size { @move(at) }
+  for at in 0..@children.size {
+    @move(at)
+    @children[at].breathe()
+  }
 }

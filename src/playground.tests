@@ -68,3 +68,66 @@ test "a chase ends when the other child goes home, even if their name is taken a
   expect game.child(ann).spot == Spot { x: 3, y: 3 }
   expect game.read(ann) == "The child you were chasing has gone home."
 }
+
+test "a shout reaches the edge of earshot, and no further" {
+  var game = Playground()
+  ann = game.put("Ann", Spot { x: 10, y: 10 })
+  bob = game.put("Bob", Spot { x: 17, y: 3 })
+  cat = game.put("Cat", Spot { x: 10, y: 18 })
+  expect game.say(ann, "shout anyone hopping is safe")
+    == `You shout rule 1, "anyone hopping is safe". It's news to Bob. Breath: 60.`
+  expect game.read(bob) == `Ann shouts rule 1, "anyone hopping is safe".`
+  expect game.read(cat) == "" and not game.child(cat).knows(1)
+  expect game.say(cat, "repeat 1").starts_with("You haven't heard a rule with that number.")
+}
+
+test "a repeat carries a rule on as it was, however it's put" {
+  var game = Playground()
+  ann = game.put("Ann", Spot { x: 0, y: 0 })
+  bob = game.put("Bob", Spot { x: 7, y: 0 })
+  cat = game.put("Cat", Spot { x: 14, y: 0 })
+  _ = game.say(ann, "shout anyone hopping is safe")
+  _ = game.read(bob)
+  expect game.say(bob, each("repeat 1", "shout everybody is safe if hopping"))
+    == `You repeat rule 1, "anyone hopping is safe". It's news to Cat. Breath: 60.`
+  expect game.read(cat) == `Bob repeats rule 1, "anyone hopping is safe".`
+  expect game.read(ann) == ""
+}
+
+test "a rule that two children think of is one rule, until all who know it have gone" {
+  var game = Playground()
+  ann = game.put("Ann", Spot { x: 0, y: 0 })
+  bob = game.put("Bob", Spot { x: 50, y: 0 })
+  _ = game.say(ann, "shout anyone hopping is safe")
+  expect game.say(bob, "shout anybody is safe if hopping")
+    .starts_with(`Somebody thought of that first. You repeat rule 1, "anyone hopping is safe".`)
+  game.leave(ann)
+  expect game.book.rules.size == 1
+  game.leave(bob)
+  expect game.say(game.put("Cat", Spot { x: 0, y: 0 }), "shout anybody is safe if hopping")
+    == `You shout rule 2, "anybody is safe if hopping". Nobody is in earshot. Breath: 60.`
+}
+
+test "a child without the breath can't shout until they've got it back, and is slow" {
+  var game = Playground()
+  ann = game.put("Ann", Spot { x: 0, y: 0 })
+  expect game.say(ann, "shout anyone on the grass is safe unless holding a ball").ends_with("50.")
+  expect game.say(ann, "repeat 1").ends_with("Breath: 0.")
+  expect game.say(ann, "shout anyone is safe").starts_with("That takes 30 breath, and you have 0.")
+  _ = game.say(ann, "east")
+  game.wait(6)
+  expect game.child(ann).spot.x == 3 and game.child(ann).breath == 6
+  _ = game.say(ann, "stop")
+  game.wait(8)
+  expect game.say(ann, "shout anyone is safe").starts_with("You shout rule 2")
+}
+
+test "nonsense is explained, and costs nothing" {
+  var game = Playground()
+  ann = game.put("Ann", Spot { x: 0, y: 0 })
+  expect game.say(ann, "shout") == "A rule starts with \"anyone\" or \"nobody\". Try `words`."
+  expect game.say(ann, "shout anyone hopping wins")
+    .starts_with(`After "anyone hopping" should come`)
+  expect game.say(ann, "shout anyone hopping hopping is safe").starts_with("No padding!")
+  expect game.child(ann).breath == 100 and game.book.rules.is_empty()
+}

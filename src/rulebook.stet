@@ -14,6 +14,10 @@ pub type Rule {
   pub readonly author: Id,
 }
 
+pub fn Rule.quoted(self) -> Text { "rule {@number}, \"{@wording}\"" }
+
+pub fn Rule.utterance(self) -> Utterance { Utterance { wording: @wording, terms: @terms } }
+
 pub type Rulebook { pub readonly rules: List<Rule> = [], pub readonly next_number: Number = 1 }
   // No two rules are the same age, or mean the same.
   claim every i in 0..@rules.size { @rules[i].number < @next_number }
@@ -48,3 +52,6 @@ pub fn Rulebook.record(edit self, said: Utterance, author: Id) -> Rule {
   @rules.push(made)
   made
 }
+
+// Takes out rules, which doesn't change the others or free any number.
+pub fn Rulebook.retain(edit self, keep: fn(Rule) -> Bool) { @rules.retain(keep) }

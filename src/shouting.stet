@@ -1,0 +1,87 @@
+// How rules get from one child to another.
+part of playground
+
+pub const earshot = 7  // in steps
+
+pub fn is_in_earshot(a: Spot, b: Spot) -> Bool { a.steps_to(b) <= earshot }
+
+// A rule can't have more than seven conditions without padding, so a full breath is enough for any.
+pub fn breath_needed(terms: Terms) -> Size { 30 + 10 * terms.conditions.size }
+
+pub data TooLittleBreath { needed: Int, left: Int }
+
+// `listeners` were in earshot, and `learners` hadn't heard the rule. Only `learners` can include
+// the shouter.
+pub data Shout { rule: Rule, is_new: Bool, listeners: List<Id>, learners: List<Id> }
+
+// Every shout and every repeat comes through here, whoever makes it.
+fn Playground.spread(edit self, at: Int, said: Utterance) -> Shout fails TooLittleBreath {
+  require 0 <= at < @children.size
+  spec shouter = (old @children)[at]
+  claim fails == (shouter.breath < breath_needed(said.terms))
+  claim if fails { identical(self, old self) }
+  claim if succeeds {
+    @children[at].breath == shouter.breath - breath_needed(said.terms)
+  }
+
+  claim if succeeds {
+    result.rule.terms == said.terms and @book.rules.has(result.rule)
+  }
+
+  // Repeating a rule never changes its wording or makes it newer.
+  claim if succeeds {
+    every earlier in (old self).book.rules {
+      if earlier.terms == said.terms {
+        result.rule == earlier and @book.value == (old self).book.value
+      }
+    }
+  }
+
+  // Those in earshot adopt the rule. Nobody learns anything else, or forgets anything.
+  claim @children.size == old @children.size
+  claim if succeeds {
+    every i in 0..@children.size {
+      every number: Number {
+        @children[i].knows(number)
+          == ((old @children)[i].knows(number)
+            or (number == result.rule.number
+              and (old @children)[i].spot.steps_to(shouter.spot) <= earshot))
+      }
+    }
+  }
+
+  Child { id, spot, breath, .. } = @children[at]
+  needed = breath_needed(said.terms)
+  if breath < needed { fail TooLittleBreath { needed, left: breath } }
+  @children[at].spend_breath(needed)
+
+  newest = @book.next_number
+  shouted = @book.edit_value(book => book.record(said, id))
+  var listeners = List<Id>(), learners = List<Id>()
+  for edit each in @children {
+    if not is_in_earshot(each.spot, spot) { continue }
+    if each.id != id { listeners.push(each.id) }
+    if not each.knows(shouted.number) { learners.push(each.id) }
+    each.hear(shouted.number)
+  }
+
+  Shout { rule: shouted, is_new: shouted.number == newest, listeners, learners }
+}
+
+// Those who knew the rule already aren't told, or repeats would drown out everything else.
+pub fn Playground.shout(edit self, id: Id, said: Utterance) -> Shout fails TooLittleBreath {
+  shout = @spread(@position_of(id), said)
+  line =
+    "{@child(id).name} {if shout.is_new { "shouts" } else { "repeats" }} {shout.rule.quoted()}."
+  for learner in shout.learners {
+    if learner != id { @tell(learner, line) }
+  }
+
+  shout
+}
+
+// A rule dies out when the last child who knows it goes home.
+fn Playground.drop_forgotten_rules(edit self) {
+  children = @children
+  @book.edit_value(book => book.retain(each => children.any(one => one.knows(each.number))))
+}
