@@ -14,9 +14,13 @@ pub type Id = Int
 // What a child keeps doing until it's done, or they're told otherwise. Nobody could type each step.
 pub type Order = stay | head(Direction) | go_to(Spot) | chase(Id)
 
+// `home_time` is the tick at which a computer-run child is called home.
+pub type Mind = player | computer(home_time: Int)
+
 pub type Child {
   pub readonly id: Id,
   pub readonly name: Text,
+  pub readonly mind: Mind,
   // Every command copies the playground, so what can grow large is Frozen.
   pub readonly heard: Frozen<Set<Number>>,
   pub readonly breath: Breath = full_breath,
@@ -26,8 +30,8 @@ pub type Child {
   pub is_hopping: Bool = false,
 }
 
-pub fn Child.new(id: Id, name: Str, spot: Spot) -> Child {
-  Child { id, name, heard: Frozen.of(Set<Number>()), spot }
+pub fn Child.new(id: Id, name: Str, mind: Mind, spot: Spot) -> Child {
+  Child { id, name, mind, heard: Frozen.of(Set<Number>()), spot }
 }
 
 pub fn Child.gait(self) -> Gait {

@@ -1,4 +1,4 @@
-// playground --listen HOST:PORT
+// playground --listen HOST:PORT [--seed N]
 //
 // Serves Whoever Shouted Last to line-by-line clients.
 
@@ -11,12 +11,13 @@ import ./talk
 
 data Options is cli.Cli {
   listen: net.Address,  // where players connect
+  seed: Int?,           // to start the same game each time
 }
 
 // The exit code is 2 for a bad option, and 1 for any other failure.
 fn main() {
-  Options { listen: address } = cli.read<Options>("playground")
-  with Shared = state.new() {
+  Options { listen: address, seed } = cli.read<Options>("playground")
+  with Shared = state.new(seed else Random.below(1 << 48)) {
     has_listened = listener.serve(
       address.host,
       address.port,

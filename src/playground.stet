@@ -1,26 +1,46 @@
 // The whole game, as one plain value. Nothing here waits or reaches a socket: what players should
 // be told is left in `notices`.
-part moving, shouting
+part moving, shouting, computer
 
-import ./child { Child, Id, Order }
+import random
+import ./child { Child, Id, Mind, Order }
 import ./grammar { Utterance }
 import ./ground { Place, Spot }
 import ./rule { Terms }
 import ./rulebook { Number, Rule, Rulebook }
 
 pub const tick_length = 500ms
+const minute = 120  // in ticks
 
 pub data Notice { to: Id, line: Text }
 
 pub type Playground {
   pub readonly children: List<Child> = [],
   pub readonly book: Frozen<Rulebook>,
+  rng: random.Rng,
   now: Int = 0,  // in ticks
   next_id: Id = 1,
   notices: List<Notice> = [],
 }
 
-pub fn Playground.new() -> Playground { Playground { book: Frozen.of(Rulebook()) } }
+fn Playground.empty(seed: Int) -> Playground {
+  Playground { book: Frozen.of(Rulebook()), rng: random.new(seed) }
+}
+
+// A playground with a game already going. The same seed and commands give the same game.
+pub fn Playground.new(seed: Int) -> Playground {
+  var game = Playground.empty(seed)
+  for _ in 0..computer_children {
+    spot = game.random_spot()
+    game.add_computer_child(spot)
+  }
+
+  game
+}
+
+fn Playground.random_spot(edit self) -> Spot {
+  Spot { x: @rng.below(ground.width), y: @rng.below(ground.height) }
+}
 
 fn Playground.find(self, id: Id) -> Int? { @children.find_where(each => each.id == id) }
 
@@ -32,15 +52,22 @@ pub fn Playground.child(self, id: Id) -> read Child { @children[@position_of(id)
 
 pub fn Playground.take_notices(edit self) -> List<Notice> { replace(edit @notices, []) }
 
-pub fn Playground.tell(edit self, id: Id, line: Str) { @notices.push(Notice { to: id, line }) }
+pub fn Playground.tell(edit self, id: Id, line: Str) {
+  if @child(id).mind == :player { @notices.push(Notice { to: id, line }) }
+}
+
+fn Playground.has_name(self, name: Str) -> Bool { @children.any(each => each.name == name) }
+
+fn Playground.admit(edit self, name: Str, mind: Mind, spot: Spot) -> Id {
+  id = @next_id
+  @next_id += 1
+  @children.push(Child(id, name, mind, spot))
+  id
+}
 
 // Lets a player in. Returns none if the name is taken.
 pub fn Playground.join(edit self, name: Str) -> Id? {
-  if @children.any(each => each.name == name) { return none }
-  id = @next_id
-  @next_id += 1
-  @children.push(Child(id, name, Place.gate.middle()))
-  id
+  if @has_name(name) { none } else { @admit(name, :player, Place.gate.middle()) }
 }
 
 pub fn Playground.leave(edit self, id: Id) {
@@ -50,7 +77,9 @@ pub fn Playground.leave(edit self, id: Id) {
 
 pub fn Playground.tick(edit self) {
   @now += 1
+  @call_a_child_home()
   for at in 0..@children.size {
+    if @children[at].mind is :computer(_) { @think(at) }
     @move(at)
     @children[at].breathe()
   }

@@ -25,7 +25,7 @@ fn Playground.say(edit self, id: Id, line: Str) -> Text {
 }
 
 test "a child runs a step a tick until the fence stops them" {
-  var game = Playground()
+  var game = Playground.empty(1)
   ann = game.put("Ann", Spot { x: 5, y: 3 })
   expect game.say(ann, each("go northwest", "nw")) == "You head northwest."
   game.wait(2)
@@ -36,7 +36,7 @@ test "a child runs a step a tick until the fence stops them" {
 }
 
 test "a child finds the way to a place" {
-  var game = Playground()
+  var game = Playground.empty(1)
   ann = game.put("Ann", Place.yard.middle())
   expect game.say(ann, "go to the sandpit") == "You set off for the sandpit, 26 steps away."
   game.wait(26)
@@ -45,7 +45,7 @@ test "a child finds the way to a place" {
 }
 
 test "hopping is half as fast as running" {
-  var game = Playground()
+  var game = Playground.empty(1)
   ann = game.put("Ann", Spot { x: 0, y: 0 })
   for line in ["hop", "east"] { _ = game.say(ann, line) }
   game.wait(10)
@@ -56,7 +56,7 @@ test "hopping is half as fast as running" {
 }
 
 test "a chase ends when the other child goes home, even if their name is taken again" {
-  var game = Playground()
+  var game = Playground.empty(1)
   ann = game.put("Ann", Spot { x: 0, y: 0 })
   bob = game.put("Bob", Spot { x: 9, y: 9 })
   expect game.say(ann, "chase ann") == "Nobody else here is called that."
@@ -70,7 +70,7 @@ test "a chase ends when the other child goes home, even if their name is taken a
 }
 
 test "a shout reaches the edge of earshot, and no further" {
-  var game = Playground()
+  var game = Playground.empty(1)
   ann = game.put("Ann", Spot { x: 10, y: 10 })
   bob = game.put("Bob", Spot { x: 17, y: 3 })
   cat = game.put("Cat", Spot { x: 10, y: 18 })
@@ -82,7 +82,7 @@ test "a shout reaches the edge of earshot, and no further" {
 }
 
 test "a repeat carries a rule on as it was, however it's put" {
-  var game = Playground()
+  var game = Playground.empty(1)
   ann = game.put("Ann", Spot { x: 0, y: 0 })
   bob = game.put("Bob", Spot { x: 7, y: 0 })
   cat = game.put("Cat", Spot { x: 14, y: 0 })
@@ -95,7 +95,7 @@ test "a repeat carries a rule on as it was, however it's put" {
 }
 
 test "a rule that two children think of is one rule, until all who know it have gone" {
-  var game = Playground()
+  var game = Playground.empty(1)
   ann = game.put("Ann", Spot { x: 0, y: 0 })
   bob = game.put("Bob", Spot { x: 50, y: 0 })
   _ = game.say(ann, "shout anyone hopping is safe")
@@ -109,7 +109,7 @@ test "a rule that two children think of is one rule, until all who know it have 
 }
 
 test "a child without the breath can't shout until they've got it back, and is slow" {
-  var game = Playground()
+  var game = Playground.empty(1)
   ann = game.put("Ann", Spot { x: 0, y: 0 })
   expect game.say(ann, "shout anyone on the grass is safe unless holding a ball").ends_with("50.")
   expect game.say(ann, "repeat 1").ends_with("Breath: 0.")
@@ -123,11 +123,36 @@ test "a child without the breath can't shout until they've got it back, and is s
 }
 
 test "nonsense is explained, and costs nothing" {
-  var game = Playground()
+  var game = Playground.empty(1)
   ann = game.put("Ann", Spot { x: 0, y: 0 })
   expect game.say(ann, "shout") == "A rule starts with \"anyone\" or \"nobody\". Try `words`."
   expect game.say(ann, "shout anyone hopping wins")
     .starts_with(`After "anyone hopping" should come`)
   expect game.say(ann, "shout anyone hopping hopping is safe").starts_with("No padding!")
   expect game.child(ann).breath == 100 and game.book.rules.is_empty()
+}
+
+test "computer-run children carry a rule to the far corners, in the same words" {
+  var game = Playground(each(1..=5))
+  ann = game.put("Ann", game.children[0].spot)
+  far = [Place.meadow, Place.sandpit, Place.castle, Place.orchard]
+    .filter(place => not is_in_earshot(place.middle(), game.child(ann).spot))
+    .map(place => game.put(place.name, place.middle()))
+  _ = game.say(ann, "shout everybody on the sand is safe while hopping")
+  game.leave(ann)
+  game.wait(5 * minute)
+  for listener in far {
+    expect game.read(listener)
+      .contains(`repeats rule 1, "everybody on the sand is safe while hopping".`)
+  }
+}
+
+test "children who go home are replaced, even if players have taken every other name" {
+  var game = Playground(1)
+  for name in computer_names.words() { _ = game.join(name) }
+  first = game.children.filter(each => each.mind != :player).map(each => each.id)
+  game.wait(16 * minute)
+  expect first.all(id => game.find(id) is none)
+  expect game.children.count(each => each.mind != :player) == 24
+  expect Set.of(game.children.map(each => each.name)).size == game.children.size
 }

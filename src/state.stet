@@ -17,8 +17,8 @@ pub type State { game: Playground, outboxes: Table<Id, Outbox> = Table() }
 
 fn State.visit_tables(edit self, edit visitor: Visitor) { @outboxes.visit(edit visitor) }
 
-pub fn new() -> SharedState<State> {
-  shared_state.new(State { game: Playground() }, State.visit_tables)
+pub fn new(seed: Int) -> SharedState<State> {
+  shared_state.new(State { game: Playground(seed) }, State.visit_tables)
 }
 
 // Changes the playground, and delivers what that gave players to read.

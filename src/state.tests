@@ -1,5 +1,5 @@
 test "a player who falls too far behind is told so, and the others lose nothing" {
-  var state = State { game: Playground() }, tx = Tx.for_test()
+  var state = State { game: Playground(1) }, tx = Tx.for_test()
   slow = state.join("Ann") else panic("the name is free")
   quick = state.join("Bob") else panic("the name is free")
   line = "x".repeat(1023)

@@ -1,0 +1,52 @@
+// The computer-run children. They give orders and shout just as players do.
+part of playground
+
+const computer_children = 24
+
+const computer_names = """
+  Abe Ada Alf Bea Bo Cleo Dev Dot Edie Eli Fern Finn Gus Hal Hana Ida Ivo Jo Jude Kit Lev Lulu Mo Mina
+  Ned Nia Olu Otis Pia Pip Quin Raj Rosa Sid Suki Tam Teo Uma Vic Wren Xan Yara Yuri Zed
+  """
+
+fn Playground.add_computer_child(edit self, spot: Spot) {
+  free = computer_names.words().filter(name => not @has_name(name))
+  name = @rng.choice(free) else panic("a newcomer can always have the name of the child who left")
+  home_time = @now + @rng.between(3 * minute, 15 * minute)
+  _ = @admit(name, :computer(home_time), spot)
+}
+
+// Newcomers have heard nothing, so there's always somebody to tell, and old rules can die out.
+fn Playground.call_a_child_home(edit self) {
+  due = @children.first_where(each => each.mind is :computer(home_time) and home_time <= @now)?.id
+  @leave(due else return)
+  @add_computer_child(Place.gate.middle())
+}
+
+fn Playground.think(edit self, at: Int) {
+  if @children[at].order == :stay and @rng.chance(0.15) { @wander(at) }
+  if @children[at].breath >= 80 and @rng.chance(0.04) { @pass_on_a_rule(at) }
+}
+
+fn Playground.wander(edit self, at: Int) {
+  place = Place.all[@rng.below(Place.all.size)]
+  loop {
+    spot = @random_spot()
+    if place.covers(spot) {
+      @children[at].order = :go_to(spot)
+      return
+    }
+  }
+}
+
+// Repeats the newest rule that would be news to somebody in earshot.
+fn Playground.pass_on_a_rule(edit self, at: Int) {
+  teller = @children[at]
+  nearby = @children.filter(each => is_in_earshot(each.spot, teller.spot))
+  news = @book.rules.last_where(each => {
+    teller.knows(each.number)
+      and breath_needed(each.terms) <= teller.breath
+      and nearby.any(listener => not listener.knows(each.number))
+  }) else return
+
+  _ = @shout(teller.id, news.utterance()) catch _ { panic("the child has the breath") }
+}
