@@ -28,11 +28,23 @@ pub type Child {
   pub order: Order = :stay,
   pub is_moving: Bool = false,
   pub is_hopping: Bool = false,
+  pub it_since: Int? = none,  // the tick at which the child became It
+  pub stuck_until: Int = 0,   // Until this tick, the child can't move or start a meeting.
 }
 
 pub fn Child.new(id: Id, name: Str, mind: Mind, spot: Spot) -> Child {
   Child { id, name, mind, heard: Frozen.of(Set<Number>()), spot }
 }
+
+pub fn Child.is_it(self) -> Bool { @it_since is not none }
+
+// A new It counts to three, so that the others can get away.
+pub fn Child.become_it(edit self, now: Int) {
+  @it_since = now
+  @stuck_until = now + 6
+}
+
+pub fn Child.is_stuck(self, now: Int) -> Bool { now < @stuck_until }
 
 pub fn Child.gait(self) -> Gait {
   if @is_hopping { :hopping } else if @is_moving { :running } else { :still }
@@ -49,9 +61,15 @@ pub fn Child.situation(self) -> Situation {
   }
 }
 
-// How many steps the child may take in a tick.
-pub fn Child.pace(self, tick: Int) -> Int {
-  if @is_hopping or @is_out_of_breath() { tick % 2 } else { 1 }
+// How many steps the child may take in a tick. It is a little faster, or a chase would never end.
+pub fn Child.pace(self, now: Int) -> Int {
+  if @is_hopping or @is_out_of_breath() {
+    now % 2
+  } else if @is_it() and now % 3 == 0 {
+    2
+  } else {
+    1
+  }
 }
 
 pub fn Child.knows(self, number: Number) -> Bool { @heard.value.has(number) }

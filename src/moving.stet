@@ -11,6 +11,7 @@ pub fn Playground.set_hopping(edit self, id: Id, is_hopping: Bool) {
 
 // Where a child's order takes them next, or none if it keeps them where they are.
 fn Playground.next_step(self, mover: Child) -> Spot? {
+  if mover.is_stuck(@now) { return none }
   match mover.order {
     :stay => none
     :head(direction) => mover.spot.step(direction)

@@ -1,9 +1,11 @@
 // The whole game, as one plain value. Nothing here waits or reaches a socket: what players should
 // be told is left in `notices`.
-part moving, shouting, computer
+part moving, shouting, meeting, computer
 
 import random
 import ./child { Child, Id, Mind, Order }
+import ./commentary
+import ./encounter
 import ./grammar { Utterance }
 import ./ground { Place, Spot }
 import ./rule { Terms }
@@ -20,6 +22,7 @@ pub type Playground {
   rng: random.Rng,
   now: Int = 0,  // in ticks
   next_id: Id = 1,
+  meetings: List<Meeting> = [],  // the recent ones
   notices: List<Notice> = [],
 }
 
@@ -83,4 +86,6 @@ pub fn Playground.tick(edit self) {
     @move(at)
     @children[at].breathe()
   }
+
+  @hold_meetings()
 }

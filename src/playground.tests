@@ -156,3 +156,104 @@ test "children who go home are replaced, even if players have taken every other 
   expect game.children.count(each => each.mind != :player) == 24
   expect Set.of(game.children.map(each => each.name)).size == game.children.size
 }
+
+// Ann is It, and Bob is two steps away on the grass. Each rule is shouted where just those named
+// can hear it.
+fn face_off(shouts: [(Str, Str)]) -> (Playground, Id, Id) {
+  var game = Playground.empty(1)
+  ann = game.put("Ann", Spot { x: 11, y: 7 })
+  bob = game.put("Bob", Spot { x: 13, y: 7 })
+  game.children[0].it_since = 0
+  for index, (audience, text) in shouts {
+    x = match audience {
+      "ann" => 4
+      "bob" => 20
+      else => 12
+    }
+
+    _ = game.say(game.put("Crier{index}", Spot { x, y: 0 }), "shout {text}")
+  }
+
+  _ = game.say(ann, "chase bob")
+  _ = game.read(bob)
+  (game, ann, bob)
+}
+
+test "with no rules a tag is a tag, and there are no tag-backs" {
+  var (game, ann, bob) = face_off([])
+  cat = game.put("Cat", Spot { x: 20, y: 7 })
+  dan = game.put("Dan", Spot { x: 21, y: 7 })
+  game.wait(1)
+  expect game.read(ann)
+    == "You tag Bob! You're not It any more.\n  No rule that you both know applies."
+  expect game.read(bob).starts_with("Ann tags you. You're It!")
+  expect game.read(cat) == "Ann tags Bob, who is now It." and game.read(dan) == ""
+  game.wait(11)
+  expect game.child(bob).is_it() and not game.child(ann).is_it()
+  game.wait(1)
+  expect game.child(ann).is_it() and not game.child(bob).is_it()
+}
+
+test "a new It counts to three before moving, and is then faster than the others" {
+  var (game, _, bob) = face_off([])
+  _ = game.say(bob, "stop")
+  game.wait(1)
+  _ = game.say(bob, "south")
+  game.wait(5)
+  expect game.child(bob).spot.y == 7
+  game.wait(6)
+  expect game.child(bob).spot.y == 15
+}
+
+test "a rule that both know settles a meeting, and both are told so" {
+  var (game, ann, bob) = face_off([("both", "anyone on the grass is safe unless holding a ball")])
+  game.wait(1)
+  reason = `What prevails is rule 1, "anyone on the grass is safe unless holding a ball", which you both know.`
+  expect game.read(ann) == "You catch Bob, who is safe.\n  {reason}"
+  expect game.read(bob) == "Ann catches you, but you're safe.\n  {reason}"
+  expect not game.child(bob).is_it()
+}
+
+test "a rule that one hasn't heard doesn't count, and isn't given away" {
+  knower = each("ann", "bob")
+  var (game, ann, bob) = face_off([(knower, each("anyone is safe", "anyone running cannot tag"))])
+  game.wait(1)
+  (told, untold, name) = if knower == "ann" { (ann, bob, "Bob") } else { (bob, ann, "Ann") }
+  expect game.child(bob).is_it()
+  expect game.read(told).contains("applies.\n  {name} hasn't heard rule 1, ")
+  expect game.read(untold).ends_with("\n  No rule that you both know applies.")
+}
+
+test "a conflict is explained by the number of conditions, and then by age" {
+  (newer, explanation) = each(
+    (
+      "nobody is safe",
+      """
+        Ann catches you, but you're safe.
+          What prevails is rule 1, "anyone on the grass is safe". It has more conditions (1 to 0), so it beats rule 2, "nobody is safe".
+        """,
+    ),
+    (
+      "nobody standing still is safe",
+      """
+        Ann tags you. You're It! Count to three, then chase somebody.
+          What prevails is rule 2, "nobody standing still is safe". It is newer, so it beats rule 1, "anyone on the grass is safe".
+        """,
+    ),
+  )
+  var (game, _, bob) = face_off([("both", "anyone on the grass is safe"), ("both", newer)])
+  game.wait(1)
+  expect game.read(bob) == explanation
+}
+
+test "a rule about tagging looks at It, and one about being safe looks at the runner" {
+  (text, headline) = each(
+    ("anyone running cannot tag", "You catch Bob, but you cannot tag."),
+    ("anyone standing still cannot tag", "You tag Bob!"),
+    ("anyone standing still is safe", "You catch Bob, who is safe."),
+    ("anyone running is safe", "You tag Bob!"),
+  )
+  var (game, ann, _) = face_off([("both", text)])
+  game.wait(1)
+  expect game.read(ann).starts_with(headline)
+}

@@ -1,0 +1,83 @@
+// What happens when two children meet.
+import ./child { Child }
+import ./referee { Dispute, Ruling }
+import ./rule { Question }
+import ./rulebook { Rulebook }
+
+pub type Outcome = tagged | cannot_tag | safe
+
+// `rulings` has each question that had to be asked, in order.
+pub data Verdict { outcome: Outcome, rulings: List<Ruling> }
+
+pub fn dispute(question: Question, about: Child, other: Child) -> Dispute {
+  Dispute {
+    question,
+    situation: about.situation(),
+    heard: about.heard.value,
+    other_heard: other.heard.value,
+  }
+}
+
+// What a child expects the answer to be, since they can't tell what anyone else has heard.
+pub fn expected_by(book: Rulebook, believer: Child, question: Question, about: Child) -> Ruling {
+  heard = believer.heard.value
+  referee.decide(book, Dispute {
+    question,
+    situation: about.situation(),
+    heard,
+    other_heard: heard,
+  })
+}
+
+// A rule that gives this answer prevails between the two children.
+spec fn is_ruled(
+  book: Rulebook,
+  question: Question,
+  answer: Bool,
+  about: Child,
+  other: Child,
+) -> Bool {
+  any each in book.rules {
+    each.terms.answer == answer and referee.prevails(each, book, dispute(question, about, other))
+  }
+}
+
+spec fn share_no_rule(book: Rulebook, a: Child, b: Child) -> Bool {
+  every each in book.rules { not (a.knows(each.number) and b.knows(each.number)) }
+}
+
+spec fn cites_only_shared_rules(verdict: Verdict, a: Child, b: Child) -> Bool {
+  every ruling in verdict.rulings {
+    (if ruling.winner is some(each) { a.knows(each.number) and b.knows(each.number) })
+      and (if ruling.loser is some(each) { a.knows(each.number) and b.knows(each.number) })
+  }
+}
+
+pub fn try_tag(book: Rulebook, edit chaser: Child, edit runner: Child, now: Int) -> Verdict {
+  require chaser.is_it() and not runner.is_it()
+  claim result.outcome
+    == if is_ruled(book, :can_tag, false, old chaser, old runner) {
+      :cannot_tag
+    } else if is_ruled(book, :is_safe, true, old runner, old chaser) {
+      :safe
+    } else {
+      :tagged
+    }
+
+  claim runner.is_it() == (result.outcome == :tagged) and chaser.is_it() != runner.is_it()
+
+  // Nobody loses a tag to a rule that they haven't heard, or has one quoted at them.
+  claim if share_no_rule(book, old chaser, old runner) { runner.is_it() }
+  claim cites_only_shared_rules(result, old chaser, old runner)
+
+  can_tag = referee.decide(book, dispute(:can_tag, chaser, runner))
+  if not can_tag.answer() { return Verdict { outcome: :cannot_tag, rulings: [can_tag] } }
+  is_safe = referee.decide(book, dispute(:is_safe, runner, chaser))
+  if is_safe.answer() {
+    return Verdict { outcome: :safe, rulings: [can_tag, is_safe] }
+  }
+
+  chaser.it_since = none
+  runner.become_it(now)
+  Verdict { outcome: :tagged, rulings: [can_tag, is_safe] }
+}
