@@ -12,7 +12,7 @@ pub type Breath = Int where 0 <= it <= full_breath
 pub type Id = Int
 
 // What a child keeps doing until it's done, or they're told otherwise. Nobody could type each step.
-pub type Order = stay | head(Direction) | go_to(Spot) | chase(Id)
+pub type Order = stay | head(Direction) | go_to(Spot) | chase(Id) | flee
 
 // `home_time` is the tick at which a computer-run child is called home.
 pub type Mind = player | computer(home_time: Int)

@@ -15,6 +15,11 @@ pub fn run(edit game: Playground, id: Id, line: Str) {
     ["go", .., way] => go(edit game, id, way)
     [word] if parse_direction(word) is not none => go(edit game, id, word)
     ["chase", name] => chase(edit game, id, name)
+    ["chase"] => chase_nearest(edit game, id)
+    ["flee"] => {
+      game.give_order(id, :flee)
+      "You'll run from It whenever It is in earshot."
+    }
     ["shout", ..] => shout(edit game, id, words[1..].join(" "))
     ["repeat", number] => repeat(edit game, id, number)
     ["stop"] => {
@@ -58,6 +63,12 @@ fn chase(edit game: Playground, id: Id, word: Str) -> Text {
     else return "Nobody else here is called that."
   game.give_order(id, :chase(game.children[at].id))
   "You run after {game.children[at].name}."
+}
+
+fn chase_nearest(edit game: Playground, id: Id) -> Text {
+  name = game.quarries(game.child(id)).min_by(each => each.spot.steps_to(game.child(id).spot))?.name
+    else return "There's nobody to chase."
+  chase(edit game, id, name)
 }
 
 fn shout(edit game: Playground, id: Id, text: Str) -> Text {

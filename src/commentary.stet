@@ -5,7 +5,7 @@ import ./referee { Ruling }
 import ./rulebook { Rule, Rulebook }
 
 table to_challenger(outcome: Outcome, other: Str) -> Text {
-  :tagged     | _ => "You tag {other}! You're not It any more."
+  :tagged     | _ => "You tag {other}! You're not It any more, and you run for it."
   :cannot_tag | _ => "You catch {other}, but you cannot tag."
   :safe       | _ => "You catch {other}, who is safe."
 }

@@ -23,8 +23,34 @@ fn Playground.call_a_child_home(edit self) {
 }
 
 fn Playground.think(edit self, at: Int) {
-  if @children[at].order == :stay and @rng.chance(0.15) { @wander(at) }
+  if @children[at].is_it() {
+    @hunt(at)
+  } else if @threat_to(@children[at]) is some(it) and it.spot.steps_to(@children[at].spot) <= 4 {
+    @children[at].order = :flee
+  } else {
+    @play(at)
+  }
+
   if @children[at].breath >= 80 and @rng.chance(0.04) { @pass_on_a_rule(at) }
+}
+
+// Keeps after one child, unless another is much nearer.
+fn Playground.hunt(edit self, at: Int) {
+  hunter = @children[at]
+  quarry = @quarries(hunter).min_by(
+    each => hunter.spot.steps_to(each.spot) + if hunter.order == :chase(each.id) { 0 } else { 3 }
+  ) else return
+  if hunter.order == :chase(quarry.id) { return }
+
+  @children[at].order = :chase(quarry.id)
+  @tell(quarry.id, "{hunter.name} is It, and is after you! ({quarry.spot.bearing_of(hunter.spot)})")
+}
+
+fn Playground.play(edit self, at: Int) {
+  if @children[at].order is :chase(_) | :flee
+      or (@children[at].order == :stay and @rng.chance(0.15)) {
+    @wander(at)
+  }
 }
 
 fn Playground.wander(edit self, at: Int) {

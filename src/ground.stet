@@ -12,6 +12,11 @@ pub data Spot { x: X, y: Y }
 // A diagonal step counts as one.
 pub fn Spot.steps_to(self, other: Spot) -> Int { max((@x - other.x).abs(), (@y - other.y).abs()) }
 
+// The square of the distance as the crow flies.
+pub fn Spot.gap_squared(self, other: Spot) -> Int { (@x - other.x).pow(2) + (@y - other.y).pow(2) }
+
+pub fn Spot.steps_to_fence(self) -> Int { min(min(@x, width - 1 - @x), min(@y, height - 1 - @y)) }
+
 pub table Direction | short: Str | dx: Int | dy: Int {
   north             | "n"        | 0       | -1
   south             | "s"        | 0       | 1
@@ -35,6 +40,11 @@ pub fn Spot.direction_to(self, goal: Spot) -> Direction? {
   dx = if 2 * across.abs() < down.abs() { 0 } else { across.sign() }
   dy = if 2 * down.abs() < across.abs() { 0 } else { down.sign() }
   Direction.all.first_where(each => each.dx == dx and each.dy == dy)
+}
+
+pub fn Spot.bearing_of(self, other: Spot) -> Text {
+  direction = @direction_to(other) else return "right here"
+  "{@steps_to(other).with_noun("step", "steps")} {direction.name}"
 }
 
 pub fn Spot.step_toward(self, goal: Spot) -> Spot? { @step(try @direction_to(goal)) }

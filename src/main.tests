@@ -59,11 +59,11 @@ test "a mistyped command doesn't end the game" {
 test "the game goes on while a player says nothing" {
   with_server(() => {
     join("ann")
-    expect send("ann", "go yard\n").contains("17 steps away")
-    wait(7s)
-    expect not send("ann", "").contains("You reach the yard.")
-    wait(2s)
-    expect send("ann", "").contains("You reach the yard.")
+    expect send("ann", "go south\n").contains("You head south.")  // It's two steps to the fence.
+    wait(200ms)
+    expect not send("ann", "").contains("You stop at the fence.")
+    wait(400ms)
+    expect send("ann", "").contains("You stop at the fence.")
   })
 }
 

@@ -10,6 +10,13 @@ fn Playground.have_just_met(self, a: Id, b: Id) -> Bool {
   @meetings.any(each => (each.a == a and each.b == b) or (each.a == b and each.b == a))
 }
 
+// The children who are worth running after.
+pub fn Playground.quarries(self, chaser: Child) -> List<Child> {
+  @children.filter(each => {
+    each.id != chaser.id and not each.is_it() and not @have_just_met(chaser.id, each.id)
+  })
+}
+
 fn Playground.can_meet(self, challenger: Child, defender: Child) -> Bool {
   challenger.spot.steps_to(defender.spot) <= 1
     and not challenger.is_stuck(@now)
@@ -35,6 +42,7 @@ fn Playground.meet(edit self, at: Int, other: Int) {
   (challenger, defender) = (copy @children[at], copy @children[other])
   verdict =
     @children.edit_two(at, other, (a, b) => encounter.try_tag(@book.value, edit a, edit b, @now))
+  if verdict.outcome == :tagged { @children[at].order = :flee }
   @meetings.push(Meeting { a: challenger.id, b: defender.id, tick: @now })
 
   for (reader, is_challenger) in [(challenger.id, true), (defender.id, false)] {

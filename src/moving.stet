@@ -17,7 +17,22 @@ fn Playground.next_step(self, mover: Child) -> Spot? {
     :head(direction) => mover.spot.step(direction)
     :go_to(goal) => mover.spot.step_toward(goal)
     :chase(id) => mover.spot.step_toward(@children[try @find(id)].spot)
+    :flee => step_away(mover.spot, (try @threat_to(mover)).spot)
   }
+}
+
+// The nearest It, if one is in earshot.
+fn Playground.threat_to(self, runner: Child) -> read Child? {
+  nearest = try @children.min_by(each => (not each.is_it(), each.spot.steps_to(runner.spot)))
+  is_threat = nearest.is_it() and not runner.is_it() and is_in_earshot(nearest.spot, runner.spot)
+  if is_threat { nearest } else { none }
+}
+
+// Runs from danger, but veers off before the fence, where it's easy to be cornered.
+fn step_away(spot: Spot, danger: Spot) -> Spot? {
+  Direction.all.filter_map(direction => spot.step(direction)).max_by(next => {
+    F64(next.gap_squared(danger)).sqrt() + 0.6 * F64(min(next.steps_to_fence(), 3))
+  })
 }
 
 // If a child's order has come to an end, returns what to tell them.

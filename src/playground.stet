@@ -1,13 +1,13 @@
 // The whole game, as one plain value. Nothing here waits or reaches a socket: what players should
 // be told is left in `notices`.
-part moving, shouting, meeting, computer
+part moving, shouting, meeting, being_it, computer
 
 import random
 import ./child { Child, Id, Mind, Order }
 import ./commentary
 import ./encounter
 import ./grammar { Utterance }
-import ./ground { Place, Spot }
+import ./ground { Direction, Place, Spot }
 import ./rule { Terms }
 import ./rulebook { Number, Rule, Rulebook }
 
@@ -38,6 +38,7 @@ pub fn Playground.new(seed: Int) -> Playground {
     game.add_computer_child(spot)
   }
 
+  game.fill_vacancies()
   game
 }
 
@@ -76,11 +77,13 @@ pub fn Playground.join(edit self, name: Str) -> Id? {
 pub fn Playground.leave(edit self, id: Id) {
   _ = @children.remove(@position_of(id))
   @drop_forgotten_rules()
+  @fill_vacancies()
 }
 
 pub fn Playground.tick(edit self) {
   @now += 1
   @call_a_child_home()
+  @relieve_tired_its()
   for at in 0..@children.size {
     if @children[at].mind is :computer(_) { @think(at) }
     @move(at)

@@ -185,8 +185,10 @@ test "with no rules a tag is a tag, and there are no tag-backs" {
   dan = game.put("Dan", Spot { x: 21, y: 7 })
   game.wait(1)
   expect game.read(ann)
-    == "You tag Bob! You're not It any more.\n  No rule that you both know applies."
+    == "You tag Bob! You're not It any more, and you run for it.\n  No rule that you both know applies."
   expect game.read(bob).starts_with("Ann tags you. You're It!")
+  expect game.child(ann).order == :flee
+  _ = game.say(ann, "stop")
   expect game.read(cat) == "Ann tags Bob, who is now It." and game.read(dan) == ""
   game.wait(11)
   expect game.child(bob).is_it() and not game.child(ann).is_it()
@@ -256,4 +258,41 @@ test "a rule about tagging looks at It, and one about being safe looks at the ru
   var (game, ann, _) = face_off([("both", text)])
   game.wait(1)
   expect game.read(ann).starts_with(headline)
+}
+
+test "a child who flees keeps away from It, and otherwise rests" {
+  var (game, ann, bob) = face_off([])
+  _ = game.say(ann, "stop")
+  _ = game.say(bob, "flee")
+  game.wait(20)
+  expect game.child(bob).spot.steps_to(game.child(ann).spot) == earshot + 1
+  expect game.child(bob).gait() == :still
+}
+
+test "a computer-run It warns a player, and catches one who only stands there" {
+  var game = Playground.empty(1)
+  ann = game.put("Ann", Spot { x: 10, y: 10 })
+  _ = game.admit("Mo", :computer(minute), Spot { x: 20, y: 10 })
+  game.wait(1)
+  expect game.read(ann) == "Mo is It, and is after you! (10 steps east)"
+  game.wait(15)
+  expect game.read(ann).starts_with("Mo tags you.")
+}
+
+test "another child becomes It when one goes home or won't run" {
+  var game = Playground(1)
+  ann = game.put("Ann", Place.gate.middle())
+  if edit game.children.first_where(each => each.is_it()) is some(first) { first.it_since = none }
+  game.children[game.position_of(ann)].become_it(0)
+  game.children[game.position_of(ann)].stuck_until = 2 * minute
+  if each(true, false) {
+    game.leave(ann)
+  } else {
+    game.wait(179)
+    expect game.child(ann).is_it()
+    game.wait(1)
+    expect game.read(ann).contains("You've been It long enough")
+  }
+
+  expect game.children.count(each => each.is_it() and each.id != ann) == 3
 }
