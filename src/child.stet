@@ -1,5 +1,5 @@
 // One child on the playground.
-import ./ground { Direction, Spot }
+import ./ground { Direction, Place, Spot }
 import ./rule { Gait, Situation }
 import ./rulebook { Number }
 
@@ -12,10 +12,13 @@ pub type Breath = Int where 0 <= it <= full_breath
 pub type Id = Int
 
 // What a child keeps doing until it's done, or they're told otherwise. Nobody could type each step.
-pub type Order = stay | head(Direction) | go_to(Spot) | chase(Id) | flee
+pub type Order = stay | head(Direction) | go_to(Spot) | chase(Id) | flee | fetch
 
 // `home_time` is the tick at which a computer-run child is called home.
 pub type Mind = player | computer(home_time: Int)
+
+// A ball scores when it's carried to its goal.
+pub data Ball { goal: Place }
 
 pub type Child {
   pub readonly id: Id,
@@ -28,6 +31,8 @@ pub type Child {
   pub order: Order = :stay,
   pub is_moving: Bool = false,
   pub is_hopping: Bool = false,
+  pub ball: Ball? = none,
+  pub score: Int = 0,
   pub it_since: Int? = none,  // the tick at which the child became It
   pub stuck_until: Int = 0,   // Until this tick, the child can't move or start a meeting.
 }
@@ -56,7 +61,7 @@ pub fn Child.situation(self) -> Situation {
   Situation {
     surface: @spot.surface(),
     gait: @gait(),
-    has_ball: false,
+    has_ball: @ball is not none,
     is_out_of_breath: @is_out_of_breath(),
   }
 }

@@ -20,6 +20,8 @@ pub fn run(edit game: Playground, id: Id, line: Str) {
       game.give_order(id, :flee)
       "You'll run from It whenever It is in earshot."
     }
+    ["fetch"] => fetch(edit game, id)
+    ["drop"] => if game.drop_ball(id) { "You drop the ball." } else { "You haven't got a ball." }
     ["shout", ..] => shout(edit game, id, words[1..].join(" "))
     ["repeat", number] => repeat(edit game, id, number)
     ["stop"] => {
@@ -69,6 +71,19 @@ fn chase_nearest(edit game: Playground, id: Id) -> Text {
   name = game.quarries(game.child(id)).min_by(each => each.spot.steps_to(game.child(id).spot))?.name
     else return "There's nobody to chase."
   chase(edit game, id, name)
+}
+
+fn fetch(edit game: Playground, id: Id) -> Text {
+  goal = game.errand(game.child(id)) else return playground.no_loose_ball
+  game.give_order(id, :fetch)
+  me = game.child(id)
+  task: Text = if me.ball is some(ball) {
+    "carry your ball to the {ball.goal.name}"
+  } else {
+    "run for the nearest ball"
+  }
+
+  "You {task}, {me.spot.bearing_of(goal)}.{if me.is_it() { " It can't score with a ball." } else { "" }}"
 }
 
 fn shout(edit game: Playground, id: Id, text: Str) -> Text {

@@ -47,9 +47,11 @@ fn Playground.hunt(edit self, at: Int) {
 }
 
 fn Playground.play(edit self, at: Int) {
-  if @children[at].order is :chase(_) | :flee
-      or (@children[at].order == :stay and @rng.chance(0.15)) {
-    @wander(at)
+  Child { spot, order, ball, .. } = @children[at]
+  if ball is not none or @loose_balls.any(each => each.spot.steps_to(spot) <= earshot) {
+    @children[at].order = :fetch
+  } else if order is :chase(_) | :flee or (order == :stay and @rng.chance(0.15)) {
+    if @rng.chance(0.2) { @children[at].order = :fetch } else { @wander(at) }
   }
 }
 

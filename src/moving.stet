@@ -17,6 +17,7 @@ fn Playground.next_step(self, mover: Child) -> Spot? {
     :head(direction) => mover.spot.step(direction)
     :go_to(goal) => mover.spot.step_toward(goal)
     :chase(id) => mover.spot.step_toward(@children[try @find(id)].spot)
+    :fetch => mover.spot.step_toward(try @errand(mover))
     :flee => step_away(mover.spot, (try @threat_to(mover)).spot)
   }
 }
@@ -41,6 +42,7 @@ fn Playground.ending(self, mover: Child) -> Text? {
     :head(direction) if mover.spot.step(direction) is none => "You stop at the fence."
     :go_to(goal) if goal == mover.spot => "You reach the {goal.nearest_place().name}."
     :chase(id) if @find(id) is none => "The child you were chasing has gone home."
+    :fetch if @errand(mover) is none => no_loose_ball
     else => none
   }
 }

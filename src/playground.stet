@@ -1,9 +1,9 @@
 // The whole game, as one plain value. Nothing here waits or reaches a socket: what players should
 // be told is left in `notices`.
-part moving, shouting, meeting, being_it, computer
+part moving, shouting, meeting, being_it, balls, computer
 
 import random
-import ./child { Child, Id, Mind, Order }
+import ./child { Ball, Child, Id, Mind, Order }
 import ./commentary
 import ./encounter
 import ./grammar { Utterance }
@@ -19,6 +19,7 @@ pub data Notice { to: Id, line: Text }
 pub type Playground {
   pub readonly children: List<Child> = [],
   pub readonly book: Frozen<Rulebook>,
+  pub readonly loose_balls: List<LooseBall> = [],
   rng: random.Rng,
   now: Int = 0,  // in ticks
   next_id: Id = 1,
@@ -38,6 +39,7 @@ pub fn Playground.new(seed: Int) -> Playground {
     game.add_computer_child(spot)
   }
 
+  for _ in 0..ball_count { game.throw_in_ball() }
   game.fill_vacancies()
   game
 }
@@ -75,6 +77,7 @@ pub fn Playground.join(edit self, name: Str) -> Id? {
 }
 
 pub fn Playground.leave(edit self, id: Id) {
+  _ = @drop_ball(id)
   _ = @children.remove(@position_of(id))
   @drop_forgotten_rules()
   @fill_vacancies()
@@ -87,6 +90,8 @@ pub fn Playground.tick(edit self) {
   for at in 0..@children.size {
     if @children[at].mind is :computer(_) { @think(at) }
     @move(at)
+    @pick_up_ball(at)
+    @deliver_ball(at)
     @children[at].breathe()
   }
 

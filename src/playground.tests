@@ -296,3 +296,49 @@ test "another child becomes It when one goes home or won't run" {
 
   expect game.children.count(each => each.is_it() and each.id != ann) == 3
 }
+
+fn Playground.balls_in_play(self) -> Int {
+  @loose_balls.size + @children.count(each => each.ball is not none)
+}
+
+// Ann is four steps from a ball for the yard.
+fn ball_game() -> (Playground, Id) {
+  var game = Playground.empty(1)
+  game.loose_balls.push(LooseBall { ball: Ball { goal: :yard }, spot: Spot { x: 39, y: 33 } })
+  ann = game.put("Ann", Place.gate.middle())
+  (game, ann)
+}
+
+test "a child fetches a ball and carries it to its goal, and another is thrown in" {
+  var (game, ann) = ball_game()
+  expect game.say(ann, "fetch") == "You run for the nearest ball, 4 steps north."
+  game.wait(3)
+  expect game.read(ann) == "You pick up a ball for the yard, 14 steps north."
+  expect game.child(ann).situation().has_ball and game.loose_balls.is_empty()
+  game.wait(20)
+  expect game.read(ann) == "You get the ball to the yard! +5, for a score of 5."
+  expect game.child(ann).ball is none and game.loose_balls.size == 1
+}
+
+test "It can't score with a ball" {
+  var (game, ann) = ball_game()
+  game.children[0].it_since = 0
+  expect game.say(ann, "fetch").ends_with("It can't score with a ball.")
+  game.wait(30)
+  expect game.child(ann).spot == Place.yard.middle()
+  expect game.child(ann).score == 0 and game.child(ann).ball is not none
+}
+
+test "a ball that's dropped or left behind stays there" {
+  var (game, ann) = ball_game()
+  bob = game.put("Bob", Spot { x: 39, y: 34 })
+  expect game.say(ann, "drop") == "You haven't got a ball."
+  game.wait(1)
+  game.children[1].spot = Spot { x: 0, y: 0 }
+  _ = game.say(ann, "fetch")
+  game.wait(5)
+  expect game.say(bob, "fetch") == "Every ball is taken. Chase a child who has one."
+  if each(true, false) { game.leave(ann) } else { _ = game.say(ann, "drop") }
+  game.wait(5)
+  expect game.loose_balls.map(each => each.spot) == [Spot { x: 39, y: 32 }]
+}

@@ -1,0 +1,57 @@
+// Fetching balls, and carrying them to their goals.
+part of playground
+
+const ball_count = 8
+const points_for_ball = 5
+const shortest_carry = 20  // in steps
+pub const no_loose_ball = "Every ball is taken. Chase a child who has one."
+
+pub data LooseBall { ball: Ball, spot: Spot }
+
+fn Playground.throw_in_ball(edit self) {
+  spot = @random_spot()
+  goals = Place.all.filter(place => place.middle().steps_to(spot) >= shortest_carry)
+  goal = @rng.choice(goals) else panic("some place is far from any spot")
+  @loose_balls.push(LooseBall { ball: Ball { goal }, spot })
+}
+
+// Where a child who is fetching has to get to next.
+pub fn Playground.errand(self, fetcher: Child) -> Spot? {
+  if fetcher.ball is some(ball) { return ball.goal.middle() }
+  @loose_balls.min_by(each => each.spot.steps_to(fetcher.spot))?.spot
+}
+
+// Only a child who is fetching picks a ball up, since holding one can cost them a rule's
+// protection.
+fn Playground.pick_up_ball(edit self, at: Int) {
+  Child { id, spot, order, ball, .. } = @children[at]
+  if order != :fetch or ball is not none or @children[at].is_stuck(@now) { return }
+  found = @loose_balls.find_where(each => each.spot.steps_to(spot) <= 1) else return
+  picked = @loose_balls.remove(found).ball
+  @children[at].ball = picked
+  @tell(
+    id,
+    "You pick up a ball for the {picked.goal.name}, {spot.bearing_of(picked.goal.middle())}.",
+  )
+}
+
+fn Playground.deliver_ball(edit self, at: Int) {
+  edit carrier = @children[at]
+  goal = carrier.ball?.goal else return
+  if carrier.is_it() or not goal.covers(carrier.spot) { return }
+  carrier.ball = none
+  carrier.score += points_for_ball
+  if carrier.order == :fetch { carrier.order = :stay }
+  (id, score) = (carrier.id, carrier.score)
+  @tell(id, "You get the ball to the {goal.name}! +{points_for_ball}, for a score of {score}.")
+  @throw_in_ball()
+}
+
+// Returns false if the child had none.
+pub fn Playground.drop_ball(edit self, id: Id) -> Bool {
+  edit carrier = @children[@position_of(id)]
+  ball = carrier.ball.take() else return false
+  if carrier.order == :fetch { carrier.order = :stay }
+  @loose_balls.push(LooseBall { ball, spot: carrier.spot })
+  true
+}
