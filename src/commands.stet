@@ -3,15 +3,20 @@ import ./child { Id }
 import ./grammar { Nonsense, Utterance }
 import ./ground { Direction, Place }
 import ./playground { Playground }
-
-pub fn welcome(name: Str) -> Text { "Welcome, {name}." }
+import ./views
 
 // Does what a line asks, and tells the player how that went. The line is in lower case.
 pub fn run(edit game: Playground, id: Id, line: Str) {
   words = line.words().list()
   reply: Text = match words {
     [] => return
-    ["who"] => game.children.map(each => each.name).join(", ")
+    ["help"] => views.help
+    ["words"] => views.words()
+    ["look"] | ["l"] => views.look(game, game.child(id))
+    ["map"] => views.map(game, game.child(id))
+    ["who"] => views.scores(game)
+    ["rules"] => views.rules(game, game.child(id), 1)
+    ["rules", word] if word.to_int() is some(page) => views.rules(game, game.child(id), page)
     ["go", .., way] => go(edit game, id, way)
     [word] if parse_direction(word) is not none => go(edit game, id, word)
     ["chase", name] => chase(edit game, id, name)
@@ -37,7 +42,7 @@ pub fn run(edit game: Playground, id: Id, line: Str) {
       game.set_hopping(id, false)
       "You're on both feet."
     }
-    else => "That isn't a command."
+    else => "That isn't a command. Try `help`."
   }
 
   game.tell(id, reply)

@@ -8,19 +8,24 @@ table to_challenger(outcome: Outcome, other: Str) -> Text {
   :tagged     | _ => "You tag {other}! You're not It any more, and you run for it."
   :cannot_tag | _ => "You catch {other}, but you cannot tag."
   :safe       | _ => "You catch {other}, who is safe."
+  :ball_taken | _ => "You take {other}'s ball!"
+  :ball_kept  | _ => "You grab for {other}'s ball, but {other} keeps it."
 }
 
 table to_defender(outcome: Outcome, other: Str) -> Text {
   :tagged     | _ => "{other} tags you. You're It! Count to three, then chase somebody."
   :cannot_tag | _ => "{other} catches you, but cannot tag."
   :safe       | _ => "{other} catches you, but you're safe."
+  :ball_taken | _ => "{other} takes your ball!"
+  :ball_kept  | _ => "{other} grabs for your ball, but you keep it."
 }
 
 // Onlookers see what changes hands. Only a shout teaches them a rule.
 pub fn to_onlooker(outcome: Outcome, challenger: Str, defender: Str) -> Text? {
   match outcome {
     :tagged => "{challenger} tags {defender}, who is now It."
-    :cannot_tag | :safe => none
+    :ball_taken => "{challenger} takes {defender}'s ball."
+    :cannot_tag | :safe | :ball_kept => none
   }
 }
 

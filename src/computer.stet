@@ -47,10 +47,17 @@ fn Playground.hunt(edit self, at: Int) {
 }
 
 fn Playground.play(edit self, at: Int) {
-  Child { spot, order, ball, .. } = @children[at]
-  if ball is not none or @loose_balls.any(each => each.spot.steps_to(spot) <= earshot) {
+  me = @children[at]
+  if me.ball is not none or @loose_balls.any(each => each.spot.steps_to(me.spot) <= earshot) {
     @children[at].order = :fetch
-  } else if order is :chase(_) | :flee or (order == :stay and @rng.chance(0.15)) {
+    return
+  }
+
+  holder = @quarries(me)
+    .first_where(each => each.ball is not none and each.spot.steps_to(me.spot) <= 3)?.id
+  if holder is some(id) {
+    if @rng.chance(0.15) { @children[at].order = :chase(id) }
+  } else if me.order is :chase(_) | :flee or (me.order == :stay and @rng.chance(0.15)) {
     if @rng.chance(0.2) { @children[at].order = :fetch } else { @wander(at) }
   }
 }

@@ -4,7 +4,7 @@ import ./referee { Dispute, Ruling }
 import ./rule { Question }
 import ./rulebook { Rulebook }
 
-pub type Outcome = tagged | cannot_tag | safe
+pub type Outcome = tagged | cannot_tag | safe | ball_taken | ball_kept
 
 // `rulings` has each question that had to be asked, in order.
 pub data Verdict { outcome: Outcome, rulings: List<Ruling> }
@@ -80,4 +80,26 @@ pub fn try_tag(book: Rulebook, edit chaser: Child, edit runner: Child, now: Int)
   chaser.it_since = none
   runner.become_it(now)
   Verdict { outcome: :tagged, rulings: [can_tag, is_safe] }
+}
+
+pub fn try_snatch(book: Rulebook, edit snatcher: Child, edit holder: Child, now: Int) -> Verdict {
+  require snatcher.ball is none and holder.ball is not none
+  claim if is_ruled(book, :keeps_ball, true, old holder, old snatcher) {
+    result.outcome == :ball_kept and holder.ball == old holder.ball and snatcher.ball is none
+  } else {
+    result.outcome == :ball_taken and snatcher.ball == old holder.ball and holder.ball is none
+  }
+
+  // Nobody is denied a ball by a rule that they haven't heard, or has one quoted at them.
+  claim if share_no_rule(book, old snatcher, old holder) { snatcher.ball is not none }
+  claim cites_only_shared_rules(result, old snatcher, old holder)
+
+  keeps_ball = referee.decide(book, dispute(:keeps_ball, holder, snatcher))
+  if keeps_ball.answer() {
+    return Verdict { outcome: :ball_kept, rulings: [keeps_ball] }
+  }
+
+  snatcher.ball = holder.ball.take()
+  holder.stuck_until = now + 4  // This gives the snatcher a head start.
+  Verdict { outcome: :ball_taken, rulings: [keeps_ball] }
 }

@@ -23,10 +23,16 @@ fn Playground.can_meet(self, challenger: Child, defender: Child) -> Bool {
     and not @have_just_met(challenger.id, defender.id)
 }
 
-// Finds whom a child tries to tag. In a crowd, it's the one that they were chasing.
+// It wants to tag anyone who isn't It. Any other child with empty hands wants their ball.
+fn wants_something(challenger: Child, defender: Child) -> Bool {
+  not defender.is_it()
+    and (challenger.is_it() or (challenger.ball is none and defender.ball is not none))
+}
+
+// Finds whom a child challenges. In a crowd, it's the one that they were chasing.
 fn Playground.find_defender(self, challenger: Child) -> Int? {
-  if not challenger.is_it() { return none }
-  within_reach = @children.filter(each => not each.is_it() and @can_meet(challenger, each))
+  within_reach =
+    @children.filter(each => wants_something(challenger, each) and @can_meet(challenger, each))
   @find((try within_reach.min_by(each => challenger.order != :chase(each.id))).id)
 }
 
@@ -40,13 +46,29 @@ fn Playground.hold_meetings(edit self) {
 
 fn Playground.meet(edit self, at: Int, other: Int) {
   (challenger, defender) = (copy @children[at], copy @children[other])
-  verdict =
-    @children.edit_two(at, other, (a, b) => encounter.try_tag(@book.value, edit a, edit b, @now))
-  if verdict.outcome == :tagged { @children[at].order = :flee }
+  verdict = @children.edit_two(at, other, (a, b) => {
+    if a.is_it() {
+      encounter.try_tag(@book.value, edit a, edit b, @now)
+    } else {
+      encounter.try_snatch(@book.value, edit a, edit b, @now)
+    }
+  })
+
+  match verdict.outcome {
+    :tagged => @children[at].order = :flee
+    :ball_taken if challenger.order == :chase(defender.id) => @children[at].order = :fetch
+    :ball_taken | :ball_kept | :cannot_tag | :safe => {}
+  }
+
   @meetings.push(Meeting { a: challenger.id, b: defender.id, tick: @now })
 
   for (reader, is_challenger) in [(challenger.id, true), (defender.id, false)] {
     @tell(reader, commentary.explain(@book.value, verdict, challenger, defender, is_challenger))
+  }
+
+  if verdict.outcome == :ball_taken and defender.ball is some(ball) {
+    way = challenger.spot.bearing_of(ball.goal.middle())
+    @tell(challenger.id, "The ball is for the {ball.goal.name}, {way}.")
   }
 
   line = commentary.to_onlooker(verdict.outcome, challenger.name, defender.name) else return

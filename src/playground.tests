@@ -320,6 +320,37 @@ test "a child fetches a ball and carries it to its goal, and another is thrown i
   expect game.child(ann).ball is none and game.loose_balls.size == 1
 }
 
+test "a ball changes hands unless a rule that both know says otherwise" {
+  var (game, ann, bob) = face_off([(each("ann", "bob"), "anyone on the grass keeps the ball")])
+  game.children[0].it_since = none
+  game.children[1].ball = Ball { goal: :yard }
+  game.wait(1)
+  expect game.read(ann).starts_with("You take Bob's ball!\n  No rule that you both know applies.")
+  expect game.read(bob).starts_with("Ann takes your ball!\n  No rule that you both know applies.")
+  game.wait(30)
+  expect game.child(ann).score == 5 and game.child(bob).ball is none
+}
+
+test "a rule that both know lets a child keep the ball" {
+  var (game, ann, bob) = face_off([("both", "anyone on the grass keeps the ball")])
+  game.children[0].it_since = none
+  game.children[1].ball = Ball { goal: :yard }
+  game.wait(1)
+  reason = `What prevails is rule 1, "anyone on the grass keeps the ball", which you both know.`
+  expect game.read(ann) == "You grab for Bob's ball, but Bob keeps it.\n  {reason}"
+  expect game.read(bob) == "Ann grabs for your ball, but you keep it.\n  {reason}"
+  expect game.child(bob).ball is not none and game.child(ann).ball is none
+}
+
+test "a ball in hand undoes the safety of the spec's rule, until it's dropped" {
+  var (game, _, bob) = face_off([("both", "anyone on the grass is safe unless holding a ball")])
+  game.children[1].ball = Ball { goal: :yard }
+  is_dropped = each(true, false)
+  if is_dropped { _ = game.say(bob, "drop") }
+  game.wait(1)
+  expect game.child(bob).is_it() != is_dropped
+}
+
 test "It can't score with a ball" {
   var (game, ann) = ball_game()
   game.children[0].it_since = 0
@@ -341,4 +372,42 @@ test "a ball that's dropped or left behind stays there" {
   if each(true, false) { game.leave(ann) } else { _ = game.say(ann, "drop") }
   game.wait(5)
   expect game.loose_balls.map(each => each.spot) == [Spot { x: 39, y: 32 }]
+}
+
+test "look shows the ground nearby, and all that rules can ask about those in earshot" {
+  var (game, _, bob) = face_off([])
+  game.children[1].ball = Ball { goal: :yard }
+  _ = game.put("Cat", Spot { x: 21, y: 7 })
+  view = game.say(bob, "look")
+  expect view.lines()[7] == `..""""""""m!a@ow"""""C""".........`
+  expect view.lines()[16..] == [
+    "You're at the meadow: on the grass, standing still, holding a ball. Breath 100, score 0.",
+    "Your ball is for the yard, 26 steps southeast.",
+    "In earshot:",
+    "  Ann, 2 steps west: It, on the grass, standing still",
+  ]
+}
+
+test "a player can look around from anywhere" (spot: Spot) {
+  var game = Playground(1)
+  ann = game.put("Ann", spot)
+  expect game.say(ann, "map").lines()[spot.y][spot.x] == '@'
+  expect game.say(ann, "look").count("@") == 2  // The other is in the legend.
+}
+
+test "rules lists just what the player has heard, strongest first" {
+  var (game, ann, bob) = face_off([
+    ("both", "anyone hopping is safe"),
+    ("ann", "anyone can tag"),
+    ("both", "nobody is safe"),
+  ])
+  _ = game.say(bob, "shout nobody running can tag")
+  expect game.say(bob, "rules") == """
+    The rules you've heard, strongest first (page 1 of 1):
+      4. nobody running can tag (yours)
+      1. anyone hopping is safe
+      3. nobody is safe
+    """
+  page = each("0", "2", "-1", "9223372036854775807")
+  expect game.say(ann, "rules {page}").ends_with("You've heard 1 page of rules.")
 }

@@ -6,6 +6,7 @@ import server/listener
 import ./child { Id }
 import ./commands
 import ./state { Shared }
+import ./views
 
 const max_line_size = 512
 const player_idle_timeout = 30m
@@ -40,7 +41,7 @@ pub fn handle_connection(edit connection: listener.Connection) {
     }
 
     player = Player { id }
-    connection.send("{commands.welcome(name)}\n")
+    connection.send("{views.welcome(name)}\n")
     return play(edit connection, player)
   }
 }
