@@ -61,7 +61,7 @@ pub fn explain(
   if lines.size == 1 { lines.push("No rule that you both know applies.") }
   for ruling in verdict.rulings {
     about = if ruling.question == :can_tag { challenger } else { defender }
-    expected = encounter.expected_by(book, reader, ruling.question, about)
+    expected = encounter.expected_by(book, reader, ruling.question, about.situation())
     if expected.answer() != ruling.answer() and expected.winner is some(unshared) {
       lines.push("{other.name} hasn't heard {unshared.quoted()}.")
     }

@@ -23,10 +23,11 @@ fn Playground.call_a_child_home(edit self) {
 }
 
 fn Playground.think(edit self, at: Int) {
+  @children[at].is_hopping = false
   if @children[at].is_it() {
     @hunt(at)
   } else if @threat_to(@children[at]) is some(it) and it.spot.steps_to(@children[at].spot) <= 4 {
-    @children[at].order = :flee
+    @seek_safety(at)
   } else {
     @play(at)
   }
@@ -34,12 +35,47 @@ fn Playground.think(edit self, at: Int) {
   if @children[at].breath >= 80 and @rng.chance(0.04) { @pass_on_a_rule(at) }
 }
 
-// Keeps after one child, unless another is much nearer.
+// Children go by the rules that they've heard, and find out too late who else hasn't.
+fn Playground.expects_yes(self, believer: Child, question: Question, situation: Situation) -> Bool {
+  encounter.expected_by(@book.value, believer, question, situation).answer()
+}
+
+// The fastest gait at which a child expects a yes, on this surface.
+fn Playground.gait_for(self, me: Child, question: Question, surface: Surface) -> Gait? {
+  situation = me.situation()
+  [Gait.running, Gait.hopping, Gait.still].first_where(
+    gait => @expects_yes(me, question, Situation { ..situation, surface, gait })
+  )
+}
+
+fn Playground.seek_safety(edit self, at: Int) {
+  me = copy @children[at]
+  match @gait_for(me, :is_safe, me.spot.surface()) {
+    some(:still) => @children[at].order = :stay
+    some(gait) => {
+      @play(at)
+      if @children[at].order == :stay { @wander(at) }
+      @children[at].is_hopping = gait == :hopping
+    }
+    none => {
+      place = me.spot.nearest_place()
+      is_haven = me.spot.steps_to(place.middle()) <= 12
+        and @gait_for(me, :is_safe, place.surface) is not none
+      @children[at].order = if is_haven { :go_to(place.middle()) } else { :flee }
+    }
+  }
+}
+
+// Keeps after one child, unless another is much nearer or this one looks safe.
 fn Playground.hunt(edit self, at: Int) {
-  hunter = @children[at]
-  quarry = @quarries(hunter).min_by(
-    each => hunter.spot.steps_to(each.spot) + if hunter.order == :chase(each.id) { 0 } else { 3 }
-  ) else return
+  hunter = copy @children[at]
+  @children[at].is_hopping = @gait_for(hunter, :can_tag, hunter.spot.surface()) == :hopping
+  quarry = @quarries(hunter).min_by(each => {
+    hunter.spot.steps_to(each.spot)
+      + (if hunter.order == :chase(each.id) { 0 } else { 3 })
+      + (if @expects_yes(hunter, :is_safe, each.situation()) { 8 } else { 0 })
+  }) else return
+
   if hunter.order == :chase(quarry.id) { return }
 
   @children[at].order = :chase(quarry.id)
@@ -47,7 +83,11 @@ fn Playground.hunt(edit self, at: Int) {
 }
 
 fn Playground.play(edit self, at: Int) {
-  me = @children[at]
+  me = copy @children[at]
+  if me.ball is not none and @quarries(me).any(each => each.spot.steps_to(me.spot) <= 3) {
+    @children[at].is_hopping = @gait_for(me, :keeps_ball, me.spot.surface()) == :hopping
+  }
+
   if me.ball is not none or @loose_balls.any(each => each.spot.steps_to(me.spot) <= earshot) {
     @children[at].order = :fetch
     return

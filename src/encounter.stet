@@ -1,7 +1,7 @@
 // What happens when two children meet.
 import ./child { Child }
 import ./referee { Dispute, Ruling }
-import ./rule { Question }
+import ./rule { Question, Situation }
 import ./rulebook { Rulebook }
 
 pub type Outcome = tagged | cannot_tag | safe | ball_taken | ball_kept
@@ -19,14 +19,14 @@ pub fn dispute(question: Question, about: Child, other: Child) -> Dispute {
 }
 
 // What a child expects the answer to be, since they can't tell what anyone else has heard.
-pub fn expected_by(book: Rulebook, believer: Child, question: Question, about: Child) -> Ruling {
+pub fn expected_by(
+  book: Rulebook,
+  believer: Child,
+  question: Question,
+  situation: Situation,
+) -> Ruling {
   heard = believer.heard.value
-  referee.decide(book, Dispute {
-    question,
-    situation: about.situation(),
-    heard,
-    other_heard: heard,
-  })
+  referee.decide(book, Dispute { question, situation, heard, other_heard: heard })
 }
 
 // A rule that gives this answer prevails between the two children.

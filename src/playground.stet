@@ -8,7 +8,7 @@ import ./commentary
 import ./encounter
 import ./grammar { Utterance }
 import ./ground { Direction, Place, Spot }
-import ./rule { Terms }
+import ./rule { Gait, Question, Situation, Surface, Terms }
 import ./rulebook { Number, Rule, Rulebook }
 
 pub const tick_length = 500ms

@@ -411,3 +411,25 @@ test "rules lists just what the player has heard, strongest first" {
   page = each("0", "2", "-1", "9223372036854775807")
   expect game.say(ann, "rules {page}").ends_with("You've heard 1 page of rules.")
 }
+
+test "a computer-run child does what it takes to be safe, by the rules that they've heard" {
+  (text, surface, gait) = each(
+    ("anyone hopping is safe", Surface.tarmac, Gait.hopping),
+    ("anyone standing still is safe", Surface.tarmac, Gait.still),
+    ("anyone on the sand is safe", Surface.sand, Gait.running),
+    ("anyone hopping keeps the ball", Surface.tarmac, Gait.running),
+  )
+  var game = Playground.empty(1)
+  ann = game.put("Ann", Spot { x: 19, y: 15 })
+  mo = game.admit("Mo", :computer(minute), Spot { x: 20, y: 17 })
+  for name in ["Bob", "Cat"] { _ = game.put(name, Spot { x: 77, y: 0 }) }
+  for edit one in game.children {
+    if one.mind == :player { one.it_since = 0 }
+  }
+
+  _ = game.say(ann, "shout {text}")
+  game.children[0].spot = Spot { x: 22, y: 19 }  // Fleeing leads away from the sand.
+  game.children[0].stuck_until = minute
+  game.wait(2)
+  expect (game.child(mo).spot.surface(), game.child(mo).gait()) == (surface, gait)
+}
