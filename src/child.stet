@@ -35,6 +35,7 @@ pub type Child {
   pub score: Int = 0,
   pub it_since: Int? = none,  // the tick at which the child became It
   pub stuck_until: Int = 0,   // Until this tick, the child can't move or start a meeting.
+  pub warned_until: Int = 0,  // Until this tick, they aren't told again that It is after them.
 }
 
 pub fn Child.new(id: Id, name: Str, mind: Mind, spot: Spot) -> Child {

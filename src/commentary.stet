@@ -1,4 +1,4 @@
-// Puts a meeting into words. The challenger is the child who wanted something from the other.
+// Puts a meeting into words.
 import ./child { Child }
 import ./encounter { Outcome, Verdict }
 import ./referee { Ruling }
@@ -60,7 +60,7 @@ pub fn explain(
 
   if lines.size == 1 { lines.push("No rule that you both know applies.") }
   for ruling in verdict.rulings {
-    about = if ruling.question == :can_tag { challenger } else { defender }
+    about = if ruling.question.is_about_challenger() { challenger } else { defender }
     expected = encounter.expected_by(book, reader, ruling.question, about.situation())
     if expected.answer() != ruling.answer() and expected.winner is some(unshared) {
       lines.push("{other.name} hasn't heard {unshared.quoted()}.")

@@ -2,6 +2,7 @@
 part of playground
 
 const computer_children = 24
+const protest_chance = 0.025  // for each meeting that a child loses
 
 const computer_names = """
   Abe Ada Alf Bea Bo Cleo Dev Dot Edie Eli Fern Finn Gus Hal Hana Ida Ivo Jo Jude Kit Lev Lulu Mo Mina
@@ -32,7 +33,17 @@ fn Playground.think(edit self, at: Int) {
     @play(at)
   }
 
-  if @children[at].breath >= 80 and @rng.chance(0.04) { @pass_on_a_rule(at) }
+  if @children[at].breath >= 80 and @rng.chance(@urge_to_repeat(@children[at])) {
+    @pass_on_a_rule(at)
+  }
+}
+
+// The chance in each tick. A rule takes a minute or two to get round, which leaves time to meet
+// children who haven't heard it. Players are told sooner, so that they can join in.
+fn Playground.urge_to_repeat(self, teller: Child) -> F64 {
+  is_near_player =
+    @children.any(each => each.mind == :player and is_in_earshot(each.spot, teller.spot))
+  if is_near_player { 0.04 } else { 0.015 }
 }
 
 // Children go by the rules that they've heard, and find out too late who else hasn't.
@@ -79,7 +90,13 @@ fn Playground.hunt(edit self, at: Int) {
   if hunter.order == :chase(quarry.id) { return }
 
   @children[at].order = :chase(quarry.id)
-  @tell(quarry.id, "{hunter.name} is It, and is after you! ({quarry.spot.bearing_of(hunter.spot)})")
+  if @now >= quarry.warned_until {
+    @children[@position_of(quarry.id)].warned_until = @now + minute / 4
+    @tell(
+      quarry.id,
+      "{hunter.name} is It, and is after you! ({quarry.spot.bearing_of(hunter.spot)})",
+    )
+  }
 }
 
 fn Playground.play(edit self, at: Int) {
@@ -113,15 +130,43 @@ fn Playground.wander(edit self, at: Int) {
   }
 }
 
-// Repeats the newest rule that would be news to somebody in earshot.
+// Repeats a rule that would be news to somebody in earshot. New rules and players' rules are the
+// likeliest, but any has a chance, or an older one would stop short of the far corners.
 fn Playground.pass_on_a_rule(edit self, at: Int) {
   teller = @children[at]
   nearby = @children.filter(each => is_in_earshot(each.spot, teller.spot))
-  news = @book.rules.last_where(each => {
+  news = @book.rules.filter(each => {
     teller.knows(each.number)
       and breath_needed(each.terms) <= teller.breath
       and nearby.any(listener => not listener.knows(each.number))
-  }) else return
+  })
 
-  _ = @shout(teller.id, news.utterance()) catch _ { panic("the child has the breath") }
+  appeal = List.filled_by(
+    news.size,
+    i => (if news[i].author is none { 1.0 } else { 8.0 }) / F64(news.size - i),
+  )
+  chosen = @rng.weighted(appeal) else return
+  @shout_with_breath(teller.id, news[chosen].utterance())
+}
+
+// A computer-run child who comes off worse may make up a rule that would have turned that ruling.
+// `situation` is that of the child whom the ruling was about.
+fn Playground.protest(edit self, loser: Id, ruling: Ruling, situation: Situation) {
+  if @child(loser).mind == :player or not @rng.chance(protest_chance) { return }
+  count = max(ruling.winner?.terms.conditions.size else 0, @rng.between(1, 2))
+  var facts = Fact.all.filter(fact => situation.shows(fact))
+  @rng.shuffle(edit facts)
+
+  // One condition may be an exception, and so may any that there aren't enough true facts for.
+  facts.truncate(if count > 1 and @rng.chance(0.4) { count - 1 } else { count })
+  facts.append(@rng.sample(Fact.all.filter(fact => not situation.shows(fact)), count - facts.size))
+  conditions = facts.map(fact => Condition { fact, is_true: situation.shows(fact) })
+  terms = Terms(ruling.question, not ruling.answer(), conditions)
+  if terms.flaw() is none and breath_needed(terms) <= @child(loser).breath {
+    @shout_with_breath(loser, grammar.utter(terms))
+  }
+}
+
+fn Playground.shout_with_breath(edit self, id: Id, said: Utterance) {
+  _ = @shout(id, said) catch _ { panic("the child has the breath") }
 }

@@ -9,7 +9,11 @@ pub type Outcome = tagged | cannot_tag | safe | ball_taken | ball_kept
 // `rulings` has each question that had to be asked, in order.
 pub data Verdict { outcome: Outcome, rulings: List<Ruling> }
 
-pub fn dispute(question: Question, about: Child, other: Child) -> Dispute {
+pub fn Verdict.deciding_ruling(self) -> read Ruling {
+  @rulings.last() else panic("every meeting asks a question")
+}
+
+fn dispute(question: Question, about: Child, other: Child) -> Dispute {
   Dispute {
     question,
     situation: about.situation(),

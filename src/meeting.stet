@@ -61,7 +61,15 @@ fn Playground.meet(edit self, at: Int, other: Int) {
   }
 
   @meetings.push(Meeting { a: challenger.id, b: defender.id, tick: @now })
+  @announce(verdict, challenger, defender)
 
+  deciding = verdict.deciding_ruling()
+  about = if deciding.question.is_about_challenger() { challenger } else { defender }
+  loser = if verdict.outcome is :tagged | :ball_taken { defender } else { challenger }
+  @protest(loser.id, deciding, about.situation())
+}
+
+fn Playground.announce(edit self, verdict: Verdict, challenger: Child, defender: Child) {
   for (reader, is_challenger) in [(challenger.id, true), (defender.id, false)] {
     @tell(reader, commentary.explain(@book.value, verdict, challenger, defender, is_challenger))
   }

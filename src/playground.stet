@@ -5,10 +5,11 @@ part moving, shouting, meeting, being_it, balls, computer
 import random
 import ./child { Ball, Child, Id, Mind, Order }
 import ./commentary
-import ./encounter
+import ./encounter { Verdict }
 import ./grammar { Utterance }
 import ./ground { Direction, Place, Spot }
-import ./rule { Gait, Question, Situation, Surface, Terms }
+import ./referee { Ruling }
+import ./rule { Condition, Fact, Gait, Question, Situation, Surface, Terms }
 import ./rulebook { Number, Rule, Rulebook }
 
 pub const tick_length = 500ms

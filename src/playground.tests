@@ -433,3 +433,10 @@ test "a computer-run child does what it takes to be safe, by the rules that they
   game.wait(2)
   expect (game.child(mo).spot.surface(), game.child(mo).gait()) == (surface, gait)
 }
+
+test "left alone, the children make up rules that a player could have shouted, and score" {
+  var game = Playground(each(1..=3))
+  game.wait(10 * minute)
+  expect game.book.rules.size >= 3 and game.children.any(each => each.score > 0)
+  for made in game.book.rules { expect grammar.parse(made.wording) == made.utterance() }
+}

@@ -40,6 +40,9 @@ pub table Question | usual_answer: Bool | yes_words: Str   | no_words: Str {
   keeps_ball       | false              | "keeps the ball" | "must hand over the ball"
 }
 
+// The challenger is the child who wants something from the other: a tag, or their ball.
+pub fn Question.is_about_challenger(self) -> Bool { self == :can_tag }
+
 // "Unless hopping" and "not hopping" are both `Condition { fact: :hopping, is_true: false }`.
 pub data Condition { fact: Fact, is_true: Bool }
 

@@ -11,7 +11,7 @@ pub type Rule {
   pub readonly number: Number,
   pub readonly wording: Text,
   pub readonly terms: Terms,
-  pub readonly author: Id,
+  pub readonly author: Id?,  // the player who made it up, if one did
 }
 
 pub fn Rule.quoted(self) -> Text { "rule {@number}, \"{@wording}\"" }
@@ -30,7 +30,7 @@ pub type Rulebook { pub readonly rules: List<Rule> = [], pub readonly next_numbe
 pub fn Rulebook.new() -> Rulebook { Rulebook {} }
 
 // Returns the rule that a shout amounts to, which is a new one only if none means the same.
-pub fn Rulebook.record(edit self, said: Utterance, author: Id) -> Rule {
+pub fn Rulebook.record(edit self, said: Utterance, author: Id?) -> Rule {
   claim result.terms == said.terms and @rules.has(result)
 
   // Repeating a rule never changes its wording or makes it newer.

@@ -50,13 +50,14 @@ fn Playground.spread(edit self, at: Int, said: Utterance) -> Shout fails TooLitt
     }
   }
 
-  Child { id, spot, breath, .. } = @children[at]
+  Child { id, mind, spot, breath, .. } = @children[at]
   needed = breath_needed(said.terms)
   if breath < needed { fail TooLittleBreath { needed, left: breath } }
   @children[at].spend_breath(needed)
 
   newest = @book.next_number
-  shouted = @book.edit_value(book => book.record(said, id))
+  author: Id? = if mind == :player { id } else { none }
+  shouted = @book.edit_value(book => book.record(said, author))
   var listeners = List<Id>(), learners = List<Id>()
   for edit each in @children {
     if not is_in_earshot(each.spot, spot) { continue }
