@@ -33,13 +33,22 @@ pub type Child {
   pub is_hopping: Bool = false,
   pub ball: Ball? = none,
   pub score: Int = 0,
+  // Each of the child's own rules, with each place where it has scored.
+  pub conquests: Frozen<Set<(Number, Place)>>,
   pub it_since: Int? = none,  // the tick at which the child became It
   pub stuck_until: Int = 0,   // Until this tick, the child can't move or start a meeting.
   pub warned_until: Int = 0,  // Until this tick, they aren't told again that It is after them.
 }
 
 pub fn Child.new(id: Id, name: Str, mind: Mind, spot: Spot) -> Child {
-  Child { id, name, mind, heard: Frozen.of(Set<Number>()), spot }
+  Child {
+    id,
+    name,
+    mind,
+    heard: Frozen.of(Set<Number>()),
+    conquests: Frozen.of(Set<(Number, Place)>()),
+    spot,
+  }
 }
 
 pub fn Child.is_it(self) -> Bool { @it_since is not none }

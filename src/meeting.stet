@@ -3,6 +3,7 @@ part of playground
 
 // The same two children don't meet again this soon, which also rules out tag-backs.
 const ticks_between_meetings = 12
+const points_for_conquest = 3
 
 data Meeting { a: Id, b: Id, tick: Int }
 
@@ -63,6 +64,8 @@ fn Playground.meet(edit self, at: Int, other: Int) {
   @meetings.push(Meeting { a: challenger.id, b: defender.id, tick: @now })
   @announce(verdict, challenger, defender)
 
+  for ruling in verdict.rulings { @credit_author(ruling, challenger, defender) }
+
   deciding = verdict.deciding_ruling()
   about = if deciding.question.is_about_challenger() { challenger } else { defender }
   loser = if verdict.outcome is :tagged | :ball_taken { defender } else { challenger }
@@ -83,6 +86,26 @@ fn Playground.announce(edit self, verdict: Verdict, challenger: Child, defender:
   for id in @ids_in_earshot(defender.spot) {
     if id != challenger.id and id != defender.id { @tell(id, line) }
   }
+}
+
+// A player scores the first time that their rule decides other children's meeting at each place,
+// so it pays to get a rule carried far.
+fn Playground.credit_author(edit self, ruling: Ruling, challenger: Child, defender: Child) {
+  winner = ruling.winner else return
+  made_a_difference = ruling.loser is not none or ruling.answer() != ruling.question.usual_answer
+  id = winner.author else return
+  if not made_a_difference or id == challenger.id or id == defender.id { return }
+
+  place = defender.spot.nearest_place()
+  edit author = @children[@find(id) else return]
+  if author.conquests.value.has((winner.number, place)) { return }
+  _ = author.conquests.edit_value(conquests => conquests.add((winner.number, place)))
+  author.score += points_for_conquest
+  score = author.score
+  @tell(
+    id,
+    "Word has reached the {place.name}: your rule {winner.number} prevails between {challenger.name} and {defender.name}. +{points_for_conquest}, for a score of {score}.",
+  )
 }
 
 fn Playground.ids_in_earshot(self, spot: Spot) -> List<Id> {

@@ -440,3 +440,26 @@ test "left alone, the children make up rules that a player could have shouted, a
   expect game.book.rules.size >= 3 and game.children.any(each => each.score > 0)
   for made in game.book.rules { expect grammar.parse(made.wording) == made.utterance() }
 }
+
+test "a rule scores for its author once at each place where it makes a difference to others" {
+  var (game, ann, bob) = face_off([("both", "anyone is safe"), ("both", "anyone can tag")])
+  (author, idle_author) = (game.children[2].id, game.children[3].id)
+  game.wait(30)
+  expect game.read(author).ends_with(
+    "Word has reached the meadow: your rule 1 prevails between Ann and Bob. +3, for a score of 3."
+  )
+  for id in [ann, bob] {
+    game.children[game.position_of(id)].spot = Place.yard.middle()
+  }
+
+  game.wait(30)
+  expect game.child(author).score == 6 and game.child(idle_author).score == 0
+}
+
+test "a rule scores nothing in its author's own meeting, and outlives its author" {
+  var (game, _, bob) = face_off([("both", "anyone running cannot tag")])
+  game.leave(game.children[2].id)
+  _ = game.say(bob, "shout anyone is safe")
+  game.wait(30)
+  expect game.read(bob).contains("cannot tag") and game.children.all(each => each.score == 0)
+}

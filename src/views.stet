@@ -45,6 +45,7 @@ pub fn words() -> Text {
       {effects(:keeps_ball)}: about a child with a ball
     If no shared rule applies, It tags whoever It meets, and a ball goes to whoever grabs it.
     If shared rules conflict, the one with more conditions wins, and then the newer one.
+    Your rule scores the first time that it decides other children's meeting at each place.
     A shout takes 30 breath, and 10 more for each condition. Under 30, you're out of breath and slow.
     """
 }
