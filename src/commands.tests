@@ -1,0 +1,124 @@
+// Plays whole games of generated commands, and checks NOTES.md's rules from the outside: by what
+// players are told, and what they could see.
+import ./rule { Fact }
+
+type Seat = Int where 0 <= it < 3
+type Ticks = Int where 1 <= it <= 40
+
+type Step =
+  | come_or_go(Seat)
+  | shout(Seat, subject: Fact?, effect: Effect, exception: Fact?)
+  | repeat(Seat, u8)
+  | chase_neighbor(Seat)
+  | walk(Seat, Place)
+  | simple(Seat, Verb)
+  | type_anything(Seat, Text)
+  | wait(Ticks)
+
+type Verb = chase | flee | fetch | drop | hop | run | stop | look | rules | who
+
+table Effect | words: Str {
+  safe       | "is safe"
+  unsafe     | "isn't safe"
+  tags       | "can tag"
+  cannot_tag | "can't tag"
+  keeps      | "keeps the ball"
+  gives      | "must hand over the ball"
+}
+
+const names = ["ann", "bob", "cat"]
+
+// `wordings` has how each rule was first quoted to anyone.
+type Game { ground: Playground, seats: [Id?; 3], wordings: Map<Int, Text> = Map() }
+
+fn Game.enter(edit self, seat: Seat, line: Str) {
+  if @seats[seat] is some(id) { run(edit @ground, id, line) }
+}
+
+fn Game.play(edit self, step: Step) {
+  match step {
+    :come_or_go(seat) => if @seats[seat].take() is some(id) {
+      @ground.leave(id)
+    } else {
+      @seats[seat] = @ground.join(names[seat])
+    }
+    :shout(seat, subject, effect, exception) => {
+      unless = exception.map(fact => "unless {fact.words}") else ""
+      @enter(seat, "shout anyone {subject?.words else ""} {effect.words} {unless}")
+    }
+    :repeat(seat, number) => @enter(seat, "repeat {number % 8}")
+    :chase_neighbor(seat) => @enter(seat, "chase {names[(seat + 1) % 3]}")
+    :walk(seat, place) => @enter(seat, "go {place.name}")
+    :simple(seat, verb) => @enter(seat, verb.name)
+    :type_anything(seat, line) => @enter(seat, line.lower_ascii())
+    :wait(ticks) => for _ in 0..ticks {
+      @ground.tick()
+      @check()
+    }
+  }
+
+  @check()
+}
+
+// Finds each `rule 7, "wording"` in a line.
+fn quotations(line: Str) -> List<(Int, Text)> {
+  line.split_text("rule ").filter_map(rest => {
+    (number, quoted) = rest.cut_text(", \"")
+    (try number.to_int(), copy (try quoted).cut('"').0)
+  })
+}
+
+fn Game.check(edit self) {
+  children = copy @ground.children
+  expect children.count(each => each.is_it()) == 3
+  expect @ground.loose_balls.size + children.count(each => each.ball is not none) == 8
+
+  for notice in @ground.take_notices() {
+    reader = @ground.child(notice.to)
+    expect reader.mind == :player
+    expect notice.line.bytes.all(byte => byte is '\n' | ' '..='~')
+    for (number, wording) in quotations(notice.line) {
+      expect reader.knows(number)
+      expect @wordings.get_or_insert(number, wording) == wording
+    }
+  }
+
+  for each in @ground.book.rules {
+    expect @wordings.get_or_insert(each.number, each.wording) == each.wording
+  }
+
+  for one in children {
+    for number in one.heard.value { expect @ground.book.rules.any(each => each.number == number) }
+  }
+}
+
+fn new_game(seed: Int) -> Game {
+  var game = Game { ground: Playground(seed), seats: [none; 3] }
+  for seat in 0..3 { game.play(:come_or_go(seat)) }
+  game
+}
+
+test "whatever players do, there are three Its and eight balls, and rules keep their words" (
+  seed: u8,
+  steps: List<Step>,
+) {
+  set_time_limit(120s)
+  var game = new_game(seed)
+  for step in steps { game.play(step) }
+}
+
+test "the same holds through a long game, and nobody stays It" {
+  set_time_limit(120s)
+  var game = new_game(each(1, 2))
+  game.enter(0, "shout anyone is safe")
+  game.enter(1, "shout nobody can tag")
+  game.enter(2, "shout anyone keeps the ball")
+  for _ in 0..10 {
+    before = game.ground.children.filter(each => each.is_it()).map(each => each.it_since)
+    for seat in 0..3 { game.enter(seat, "fetch") }
+    for _ in 0..6 { game.play(:wait(40)) }
+    expect game.ground.children.all(each => not before.has(each.it_since))
+  }
+
+  expect game.wordings.size > 3
+}
