@@ -21,6 +21,7 @@ pub fn run(edit game: Playground, id: Id, line: Str) {
     [word] if parse_direction(word) is not none => go(edit game, id, word)
     ["chase", name] => chase(edit game, id, name)
     ["chase"] => chase_nearest(edit game, id)
+    ["flee"] if game.child(id).is_it() => "You're It! Say `chase` to run after somebody."
     ["flee"] => {
       game.give_order(id, :flee)
       "You'll run from It whenever It is in earshot."
@@ -102,7 +103,7 @@ fn explain(nonsense: Nonsense) -> Text {
     :unexpected(understood, expected) =>
       "After \"{understood}\" should come {expected}. Try `words`."
     :flawed(:never_applies) => "That could never apply to anyone, so you save your breath."
-    :flawed(:padded) => "No padding! One of those conditions goes without saying."
+    :flawed(:padded(fact)) => "No padding! The rule means the same without \"{fact.words}\"."
   }
 }
 

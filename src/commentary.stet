@@ -13,7 +13,7 @@ table to_challenger(outcome: Outcome, other: Str) -> Text {
 }
 
 table to_defender(outcome: Outcome, other: Str) -> Text {
-  :tagged     | _ => "{other} tags you. You're It! Count to three, then chase somebody."
+  :tagged     | _ => "{other} tags you. You're It! Count to three, then `chase` somebody."
   :cannot_tag | _ => "{other} catches you, but cannot tag."
   :safe       | _ => "{other} catches you, but you're safe."
   :ball_taken | _ => "{other} takes your ball!"

@@ -72,9 +72,9 @@ test "nonsense is refused, with the part that was understood" {
 expect parse("anyone on the grass and on the sand is safe") fails :flawed(:never_applies)
 expect parse("anyone hopping is safe unless hopping") fails :flawed(:never_applies)
 expect parse("anyone keeps the ball unless holding a ball") fails :flawed(:never_applies)
-expect parse("anyone hopping and hopping is safe") fails :flawed(:padded)
-expect parse("anyone on the grass is safe unless on the sand") fails :flawed(:padded)
-expect parse("anyone holding a ball keeps the ball") fails :flawed(:padded)
+expect parse("anyone hopping and hopping is safe") fails :flawed(:padded(:hopping))
+expect parse("anyone on the grass is safe unless on the sand") fails :flawed(:padded(:on_sand))
+expect parse("anyone holding a ball keeps the ball") fails :flawed(:padded(:holding_ball))
 
 test "a rule that's put into words reads back" (
   question: Question,

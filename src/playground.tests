@@ -128,7 +128,8 @@ test "nonsense is explained, and costs nothing" {
   expect game.say(ann, "shout") == "A rule starts with \"anyone\" or \"nobody\". Try `words`."
   expect game.say(ann, "shout anyone hopping wins")
     .starts_with(`After "anyone hopping" should come`)
-  expect game.say(ann, "shout anyone hopping hopping is safe").starts_with("No padding!")
+  expect game.say(ann, "shout anyone hopping hopping is safe")
+    == `No padding! The rule means the same without "hopping".`
   expect game.child(ann).breath == 100 and game.book.rules.is_empty()
 }
 
@@ -238,7 +239,7 @@ test "a conflict is explained by the number of conditions, and then by age" {
     (
       "nobody standing still is safe",
       """
-        Ann tags you. You're It! Count to three, then chase somebody.
+        Ann tags you. You're It! Count to three, then `chase` somebody.
           What prevails is rule 2, "nobody standing still is safe". It is newer, so it beats rule 1, "anyone on the grass is safe".
         """,
     ),
@@ -263,6 +264,7 @@ test "a rule about tagging looks at It, and one about being safe looks at the ru
 test "a child who flees keeps away from It, and otherwise rests" {
   var (game, ann, bob) = face_off([])
   _ = game.say(ann, "stop")
+  expect game.say(ann, "flee") == "You're It! Say `chase` to run after somebody."
   _ = game.say(bob, "flee")
   game.wait(20)
   expect game.child(bob).spot.steps_to(game.child(ann).spot) == earshot + 1

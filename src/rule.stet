@@ -58,7 +58,7 @@ pub fn Terms.applies_to(self, situation: Situation) -> Bool {
   @conditions.all(condition => situation.shows(condition.fact) == condition.is_true)
 }
 
-pub type Flaw = never_applies | padded
+pub type Flaw = never_applies | padded(Fact)
 
 // More conditions make a rule stronger, so each has to narrow it.
 pub fn Terms.flaw(self) -> Flaw? {
@@ -67,8 +67,10 @@ pub fn Terms.flaw(self) -> Flaw? {
   if reach == 0 { return :never_applies }
   for at in 0..@conditions.size {
     var wider = copy self
-    _ = wider.conditions.remove(at)
-    if situations.count(situation => wider.applies_to(situation)) == reach { return :padded }
+    left_out = wider.conditions.remove(at)
+    if situations.count(situation => wider.applies_to(situation)) == reach {
+      return :padded(left_out.fact)
+    }
   }
 
   none

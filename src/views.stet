@@ -38,7 +38,7 @@ pub fn words() -> Text {
     A rule goes: anyone [CONDITION and ...] EFFECT [if CONDITION and ...] [unless CONDITION or ...]
     as in: shout anyone on the grass is safe unless holding a ball
     Conditions, which `not` turns around:
-      {Fact.all.map(each => each.words).join(", ")}
+      {Fact.all.map(each => each.words).chunks(4).map(row => row.join(", ")).join(",\n  ")}
     Effects:
       {effects(:is_safe)}: about the child that It catches
       {effects(:can_tag)}: about whoever is It
