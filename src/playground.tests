@@ -465,3 +465,18 @@ test "a rule scores nothing in its author's own meeting, and outlives its author
   game.wait(30)
   expect game.read(bob).contains("cannot tag") and game.children.all(each => each.score == 0)
 }
+
+test "a full breath is enough for any rule without padding" {
+  var longest = 0
+  for code in 0..3.pow(Fact.all.size) {
+    conditions = Fact.all.filter_map(fact => match code / 3.pow(Int(fact)) % 3 {
+      0 => none
+      digit => Condition { fact, is_true: digit == 1 }
+    })
+
+    terms = Terms(:is_safe, true, conditions)
+    if terms.flaw() is none { longest = max(longest, breath_needed(terms)) }
+  }
+
+  expect longest == child.full_breath
+}

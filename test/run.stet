@@ -1,0 +1,62 @@
+// Fills the built server with players, who all ask for the largest replies at once, while one more
+// floods it and never reads. PROGRAM is the server, and PORT is free.
+import exec
+import net
+import settings
+
+const seats = 100
+
+// Reads until `marker` arrives, and returns all that came.
+fn read_until(client: net.Conn, marker: Str) -> Text {
+  var text = ""
+  while not text.contains(marker) {
+    text.add((client.next() else panic("the server hung up before \"{marker}\"")).utf8_lossy())
+  }
+
+  text
+}
+
+fn main() {
+  program = Env.get("PROGRAM") else panic("PROGRAM isn't set")
+  port = settings.port("PORT") else panic("PORT isn't set")
+  command = exec.any_program(program, ["--listen", "127.0.0.1:{port}", "--seed", "1"])
+  :started(server) = exec.start(command, exec.Start { output: :pipe, error: :inherit })
+    else panic("the server didn't start")
+  if Exec.stream(server, :output)?.next() is none { panic("the server didn't start") }
+
+  var clients = List<net.Conn>()
+  for seat in 0..seats {
+    client = net.connect("127.0.0.1", port)
+    client.add("player{Char(u8('a' + seat / 10))}{Char(u8('a' + seat % 10))}\r\n".bytes)
+    _ = read_until(client, "Welcome")
+    clients.push(client)
+  }
+
+  _ = read_until(net.connect("127.0.0.1", port), "The playground is full.")
+
+  flooder = clients.pop() else panic("there are clients")
+  flooder.add("map\n".repeat(5000).bytes)
+
+  // They're all still at the gate, in earshot of the longest rule that there can be.
+  wording = "everybody who is not on the climbing frame and not on the tarmac and not on the grass "
+    + "must hand over the ball while not standing still unless hopping or out of breath"
+  clients[0].add("shout {wording}\n".bytes)
+  for client in clients { _ = read_until(client, "\"{wording}\"") }
+
+  for client in clients { client.add("map\nlook\nwho\nrules\nfetch\nhelp\n".bytes) }
+  for client in clients {
+    replies = read_until(client, "see the scores, or go home")
+    if not replies.contains("Playerjj") or not replies.contains(". {wording}") {
+      panic("a reply is missing")
+    }
+  }
+
+  // The game hasn't stopped for any of that, so the shouter gets some breath back.
+  loop {
+    clients[0].add("look\nhelp\n".bytes)
+    if not read_until(clients[0], "see the scores, or go home").contains("Breath 10,") { break }
+  }
+
+  if exec.stop(server, :term, 10s) is not :exited(0) { panic("the server didn't stop cleanly") }
+  _ = read_until(clients[0], "The playground is closing.")
+}
