@@ -21,3 +21,29 @@
 4. A shout costs breath, and is adopted by everyone in earshot and by nobody else.
 5. When I meet somebody, I'm told which rule prevailed, and it's the one that really did.
 6. The game never stops: somebody is always It, and no ball is ever lost, whoever leaves or stalls.
+
+## Other rules
+- A name is 2 to 12 letters, in any case, and can't be one that a child on the playground has.
+- A player starts at the gate with no rules and no score, and loses both on leaving.
+- `nobody` reverses a rule's effect. `anybody`, `everyone`, `everybody`, `who is`, `when`, `while`,
+  `can't` and `isn't` are understood too. A rule's wording is kept in lower case, without punctuation.
+- A repeat costs as much breath as a shout. Those who knew the rule aren't shown it again.
+- Breath comes back at 6 a second while standing still, and otherwise at 2.
+- Children never forget. A rule dies out when the last child who knows it leaves, and can then be
+  shouted as a new one.
+- "Can tag" doesn't let a child tag who isn't It. A tag has to pass that question and then "is safe",
+  and rules about one never conflict with rules about the other.
+- A meeting needs something at stake. Two Its don't meet, and nobody takes a ball from It. The same
+  two children don't meet again for 6 seconds.
+- Only the two who meet are told why. Others in earshot see just a tag, or a ball changing hands.
+- Three children are It. It runs a third faster, and keeps any ball but can't score with it.
+- A new It can't move for 3 seconds, and the tagger starts to flee. A child who loses a ball can't
+  move for 2 seconds.
+- When It leaves, or has been It for 90 seconds, a computer-run child takes over.
+- There are eight balls. Only a child who is fetching picks one up. One that scores is thrown in
+  again somewhere else, and one whose holder leaves stays where it was.
+- A rule scores only if it overturned the usual outcome or beat another rule, and only while its
+  author is playing.
+- A computer-run child goes home after 3 to 15 minutes, and a newcomer who has heard nothing comes in.
+- The server holds 100 connections. It drops one that sends a line over 512 bytes, falls 64 KB behind,
+  or is silent for 30 minutes (one minute, before giving a name).
