@@ -37,6 +37,11 @@ fn Playground.spread(edit self, at: Int, said: Utterance) -> Shout fails TooLitt
     }
   }
 
+  // Any other shout makes the newest rule, and leaves the others as they were.
+  claim if succeeds and every earlier in (old self).book.rules { earlier.terms != said.terms } {
+    result.rule.wording == said.wording and @book.rules == (old self).book.rules + [result.rule]
+  }
+
   // Those in earshot adopt the rule. Nobody learns anything else, or forgets anything.
   claim @children.size == old @children.size
   claim if succeeds {
