@@ -68,6 +68,11 @@ pub fn Child.gait(self) -> Gait {
 pub fn Child.is_out_of_breath(self) -> Bool { @breath < out_of_breath_below }
 
 pub fn Child.situation(self) -> Situation {
+  claim result.surface == @spot.surface() and result.has_ball == (@ball is not none)
+  claim (result.gait == :hopping) == @is_hopping
+  claim (result.gait == :still) == (not @is_hopping and not @is_moving)
+  claim result.is_out_of_breath == (@breath < 30)
+
   Situation {
     surface: @spot.surface(),
     gait: @gait(),

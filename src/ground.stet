@@ -10,7 +10,13 @@ type Y = Int where 0 <= it < height
 pub data Spot { x: X, y: Y }
 
 // A diagonal step counts as one.
-pub fn Spot.steps_to(self, other: Spot) -> Int { max((@x - other.x).abs(), (@y - other.y).abs()) }
+pub fn Spot.steps_to(self, other: Spot) -> Int {
+  claim every steps: Int {
+    (result <= steps) == (-steps <= @x - other.x <= steps and -steps <= @y - other.y <= steps)
+  }
+
+  max((@x - other.x).abs(), (@y - other.y).abs())
+}
 
 // The square of the distance as the crow flies.
 pub fn Spot.gap_squared(self, other: Spot) -> Int { (@x - other.x).pow(2) + (@y - other.y).pow(2) }

@@ -122,6 +122,15 @@ test "a child without the breath can't shout until they've got it back, and is s
   expect game.say(ann, "shout anyone is safe").starts_with("You shout rule 2")
 }
 
+test "a child is out of breath under 30, for the rules and for their speed" {
+  (breath, is_out) = each((29, true), (30, false))
+  var game = Playground.empty(1)
+  ann = game.put("Ann", Spot { x: 0, y: 0 })
+  game.children[0].spend_breath(100 - breath)
+  expect game.say(ann, "look").contains("out of breath") == is_out
+  expect game.child(ann).pace(0) + game.child(ann).pace(1) == if is_out { 1 } else { 2 }
+}
+
 test "nonsense is explained, and costs nothing" {
   var game = Playground.empty(1)
   ann = game.put("Ann", Spot { x: 0, y: 0 })
@@ -195,6 +204,55 @@ test "with no rules a tag is a tag, and there are no tag-backs" {
   expect game.child(bob).is_it() and not game.child(ann).is_it()
   game.wait(1)
   expect game.child(ann).is_it() and not game.child(bob).is_it()
+}
+
+test "children meet within a step, in any direction, and no further" {
+  (across, down) = (each(-2..=2), each(-2..=2))
+  var (game, ann, bob) = face_off([])
+  _ = game.say(ann, "stop")
+  game.children[0].spot = Spot { x: 13 + across, y: 7 + down }
+  is_for_ball = each(true, false)
+  if is_for_ball {
+    game.children[0].it_since = none
+    game.children[1].ball = Ball { goal: :yard }
+  }
+
+  game.wait(1)
+  has_met = if is_for_ball { game.child(bob).ball is none } else { game.child(bob).is_it() }
+  expect has_met == (across.abs() <= 1 and down.abs() <= 1)
+  expect (game.read(bob) != "") == has_met
+}
+
+test "a meeting needs something at stake, and a challenger who is free to move" {
+  var (game, ann, bob) = face_off([])
+  game.children[0].spot = Spot { x: 12, y: 7 }
+  _ = game.say(ann, "stop")
+  ball = Ball { goal: :yard }
+  match each("two Its", "no balls", "two balls", "It has the ball", "It is counting") {
+    "two Its" => game.children[1].it_since = 0
+    "no balls" => game.children[0].it_since = none
+    "two balls" => {
+      game.children[0].it_since = none
+      for edit one in game.children { one.ball = ball }
+    }
+    "It has the ball" => {
+      game.children[0].become_it(0)
+      game.children[0].ball = ball
+    }
+    else => game.children[0].become_it(0)
+  }
+
+  game.wait(5)
+  expect game.read(ann) == "" and game.read(bob) == ""
+}
+
+test "in a crowd, It tags the child that it was chasing" {
+  var (game, ann, bob) = face_off([])
+  cat = game.put("Cat", Spot { x: 13, y: 7 })
+  (name, chased) = each(("bob", bob), ("cat", cat))
+  _ = game.say(ann, "chase {name}")
+  game.wait(1)
+  expect game.children.filter(one => one.is_it()).map(one => one.id) == [chased]
 }
 
 test "a new It counts to three before moving, and is then faster than the others" {
@@ -331,6 +389,18 @@ test "a ball changes hands unless a rule that both know says otherwise" {
   expect game.read(bob).starts_with("Ann takes your ball!\n  No rule that you both know applies.")
   game.wait(30)
   expect game.child(ann).score == 5 and game.child(bob).ball is none
+}
+
+test "a child who loses a ball can't move for two seconds" {
+  var (game, _, bob) = face_off([])
+  game.children[0].it_since = none
+  game.children[1].ball = Ball { goal: :yard }
+  game.wait(1)
+  _ = game.say(bob, "north")
+  game.wait(3)
+  expect game.child(bob).spot.y == 7
+  game.wait(1)
+  expect game.child(bob).spot.y == 6
 }
 
 test "a rule that both know lets a child keep the ball" {

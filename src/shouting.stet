@@ -3,7 +3,11 @@ part of playground
 
 pub const earshot = 7  // in steps
 
-pub fn is_in_earshot(a: Spot, b: Spot) -> Bool { a.steps_to(b) <= earshot }
+pub fn is_in_earshot(a: Spot, b: Spot) -> Bool {
+  claim result == (a.steps_to(b) <= 7)
+
+  a.steps_to(b) <= earshot
+}
 
 // A rule can't have more than seven conditions without padding, so a full breath is enough for any.
 pub fn breath_needed(terms: Terms) -> Size { 30 + 10 * terms.conditions.size }
