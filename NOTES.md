@@ -4,12 +4,17 @@
 - **Is it repeating when somebody shouts, as their own idea, a rule that's already going round?**
   Taken as yes, even if they hadn't heard it or put it in other words. It comes out in its first
   wording and keeps its age. Otherwise anyone could make a rule newer by rewording it, and two
-  children could know the same rule and not share it.
+  children could know the same rule and not share it. Two rules are the same if they say the same
+  thing about exactly the same children, as "anyone standing still is safe" and "anyone is safe
+  unless running or hopping" do.
 - **What does `unless` do?** It counts as a condition, and where it's met the rule says nothing. So
   "anyone on the grass is safe unless holding a ball" has two conditions, and doesn't say that a
   child with a ball is unsafe.
 - **Can a rule be padded to give it more conditions?** Taken as no. A shout is refused if one of its
   conditions adds nothing, as in "on the grass unless on the sand", or if it could never apply.
+- **Does a long way of putting a rule make it stronger?** Taken as yes, if it's shouted first.
+  "Unless running or hopping" has two conditions that each narrow the rule, so it's accepted and
+  counts as two, though "standing still" says it in one. Whichever comes first fixes the count.
 - **When do rules conflict?** When both apply to the child in question and say opposite things, such
   as "is safe" and "is not safe".
 
@@ -27,7 +32,8 @@
 - A player starts at the gate with no rules and no score, and loses both on leaving.
 - `nobody` reverses a rule's effect. `anybody`, `everyone`, `everybody`, `who is`, `when`, `while`,
   `can't` and `isn't` are understood too. A rule's wording is kept in lower case, without punctuation.
-- A repeat costs as much breath as a shout. Those who knew the rule aren't shown it again.
+- A repeat costs as much breath as the rule's first shout did, whatever words it's put in. Those who
+  knew the rule aren't shown it again.
 - Breath comes back at 6 a second while standing still, and otherwise at 2.
 - Children never forget. A rule dies out when the last child who knows it leaves, and can then be
   shouted as a new one.

@@ -146,7 +146,7 @@ fn Playground.pass_on_a_rule(edit self, at: Int) {
     i => (if news[i].author is none { 1.0 } else { 8.0 }) / F64(news.size - i),
   )
   chosen = @rng.weighted(appeal) else return
-  @shout_with_breath(teller.id, news[chosen].utterance())
+  _ = @shout(teller.id, news[chosen].utterance()) catch _ { panic("the teller has the breath") }
 }
 
 // A computer-run child who comes off worse may make up a rule that would have turned that ruling.
@@ -162,11 +162,9 @@ fn Playground.protest(edit self, loser: Id, ruling: Ruling, situation: Situation
   facts.append(@rng.sample(Fact.all.filter(fact => not situation.shows(fact)), count - facts.size))
   conditions = facts.map(fact => Condition { fact, is_true: situation.shows(fact) })
   terms = Terms(ruling.question, not ruling.answer(), conditions)
-  if terms.flaw() is none and breath_needed(terms) <= @child(loser).breath {
-    @shout_with_breath(loser, grammar.utter(terms))
-  }
-}
+  if terms.flaw() is not none { return }
 
-fn Playground.shout_with_breath(edit self, id: Id, said: Utterance) {
-  _ = @shout(id, said) catch _ { panic("the child has the breath") }
+  // The rule may be going round already in costlier words, so only the shout knows its price. A
+  // child who hasn't the breath keeps quiet.
+  _ = @shout(loser, grammar.utter(terms)) catch TooLittleBreath(_) {}
 }

@@ -9,7 +9,7 @@ import ./encounter { Verdict }
 import ./grammar { Utterance }
 import ./ground { Direction, Place, Spot }
 import ./referee { Ruling }
-import ./rule { Condition, Fact, Gait, Question, Situation, Surface, Terms }
+import ./rule { Condition, Fact, Gait, Question, Situation, Surface, Terms, mean_the_same }
 import ./rulebook { Number, Rule, Rulebook }
 
 pub const tick_length = 500ms

@@ -94,6 +94,39 @@ test "a repeat carries a rule on as it was, however it's put" {
   expect game.read(ann) == ""
 }
 
+test "other conditions for the same children make a rule no newer, no stronger and no cheaper" {
+  (short, long) = ("anyone standing still is safe", "anyone is safe unless running or hopping")
+  (first, again, breath) = each((short, long, 60), (long, short, 50))
+  var game = Playground.empty(1)
+  ann = game.put("Ann", Spot { x: 0, y: 0 })
+  bob = game.put("Bob", Spot { x: 0, y: 0 })
+  _ = game.say(ann, "shout {first}")
+  _ = game.read(bob)
+  expect game.say(bob, "shout {again}")
+    == "You repeat rule 1, \"{first}\". Everyone in earshot knew it. Breath: {breath}."
+  expect game.book.rules.size == 1
+}
+
+test "a computer-run child keeps quiet if their idea is going round in words that cost too much" {
+  var game = Playground.empty(1)
+  for index, unless in [
+    "running or hopping",
+    "on the grass or on the sand or on the climbing frame",
+  ] {
+    _ = game.say(
+      game.put("Crier{index}", Spot { x: 70, y: 0 }),
+      "shout anyone is safe unless {unless}",
+    )
+  }
+
+  // Mo can afford one condition. All that's true of Mo is "standing still" and "on the tarmac".
+  mo = game.admit("Mo", :computer(minute), Spot { x: 0, y: 0 })
+  game.children[2].spend_breath(60)
+  lost = Ruling { question: :is_safe, winner: none, loser: none }
+  for _ in 0..1000 { game.protest(mo, lost, game.child(mo).situation()) }
+  expect game.child(mo).breath == 40 and game.book.rules.size == 2
+}
+
 test "a rule that two children think of is one rule, until all who know it have gone" {
   var game = Playground.empty(1)
   ann = game.put("Ann", Spot { x: 0, y: 0 })

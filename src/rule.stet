@@ -46,8 +46,8 @@ pub fn Question.is_about_challenger(self) -> Bool { self == :can_tag }
 // "Unless hopping" and "not hopping" are both `Condition { fact: :hopping, is_true: false }`.
 pub data Condition { fact: Fact, is_true: Bool }
 
-// A rule gives `answer` to `question` for a child who meets all of its conditions. They're in the
-// order of Fact, so that two wordings of one rule have equal Terms.
+// A rule gives `answer` to `question` for a child who meets all of its conditions, which are in the
+// order of Fact. Unequal Terms can still be one rule, so compare them by `means_the_same_as`.
 pub data Terms { question: Question, answer: Bool, conditions: List<Condition> }
 
 pub fn Terms.new(question: Question, answer: Bool, conditions: [Condition]) -> Terms {
@@ -56,6 +56,26 @@ pub fn Terms.new(question: Question, answer: Bool, conditions: [Condition]) -> T
 
 pub fn Terms.applies_to(self, situation: Situation) -> Bool {
   @conditions.all(condition => situation.shows(condition.fact) == condition.is_true)
+}
+
+pub spec fn covers(terms: Terms, situation: Situation) -> Bool {
+  every condition in terms.conditions { situation.shows(condition.fact) == condition.is_true }
+}
+
+// They give the same answer to the same question, about exactly the same children.
+pub spec fn mean_the_same(a: Terms, b: Terms) -> Bool {
+  a.question == b.question
+    and a.answer == b.answer
+    and every situation: Situation { covers(a, situation) == covers(b, situation) }
+}
+
+// "Standing still" means the same as "unless running or hopping", though it has fewer conditions.
+pub fn Terms.means_the_same_as(self, other: Terms) -> Bool {
+  claim result == mean_the_same(self, other)
+
+  @question == other.question
+    and @answer == other.answer
+    and all_situations.all(situation => @applies_to(situation) == other.applies_to(situation))
 }
 
 pub type Flaw = never_applies | padded(Fact)
@@ -78,11 +98,16 @@ pub fn Terms.flaw(self) -> Flaw? {
 
 // Every situation in which a question can be asked.
 pub fn situations_for(question: Question) -> List<Situation> {
+  all_situations.filter(situation => question != :keeps_ball or situation.has_ball)
+}
+
+const all_situations = list_situations()
+
+fn list_situations() -> List<Situation> {
   var situations = List<Situation>()
   for surface in Surface.all {
     for gait in Gait.all {
       for has_ball in [false, true] {
-        if question == :keeps_ball and not has_ball { continue }
         for is_out_of_breath in [false, true] {
           situations.push(Situation { surface, gait, has_ball, is_out_of_breath })
         }

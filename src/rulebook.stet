@@ -2,7 +2,7 @@
 // are kept in just one place.
 import ./child { Id }
 import ./grammar { Utterance }
-import ./rule { Terms }
+import ./rule { Terms, mean_the_same }
 
 // Numbers count up and are never used again, so the newer of two rules has the greater number.
 pub type Number = Int
@@ -23,30 +23,35 @@ pub type Rulebook { pub readonly rules: List<Rule> = [], pub readonly next_numbe
   claim every i in 0..@rules.size { @rules[i].number < @next_number }
   claim every i in 0..@rules.size {
     every j in 0..i {
-      @rules[j].number < @rules[i].number and @rules[j].terms != @rules[i].terms
+      @rules[j].number < @rules[i].number and not mean_the_same(@rules[j].terms, @rules[i].terms)
     }
   }
 
 pub fn Rulebook.new() -> Rulebook { Rulebook {} }
 
+// The rule going round that means the same, however it was put.
+pub fn Rulebook.equivalent_of(self, terms: Terms) -> read Rule? {
+  @rules.first_where(each => each.terms.means_the_same_as(terms))
+}
+
 // Returns the rule that a shout amounts to, which is a new one only if none means the same.
 pub fn Rulebook.record(edit self, said: Utterance, author: Id?) -> Rule {
-  claim result.terms == said.terms and @rules.has(result)
+  claim mean_the_same(result.terms, said.terms) and @rules.has(result)
 
   // Repeating a rule never changes its wording or makes it newer.
   claim every earlier in old @rules {
-    if earlier.terms == said.terms { result == earlier and self == old self }
+    if mean_the_same(earlier.terms, said.terms) { result == earlier and self == old self }
   }
 
   // Any other shout makes the newest rule, in the shouter's words, and leaves the rest alone.
-  claim if every earlier in old @rules { earlier.terms != said.terms } {
-    result.wording == said.wording
+  claim if every earlier in old @rules { not mean_the_same(earlier.terms, said.terms) } {
+    result.utterance() == said
       and result.author == author
       and result.number == old @next_number
       and @rules == old @rules + [result]
   }
 
-  if @rules.first_where(each => each.terms == said.terms) is some(earlier) { return earlier }
+  if @equivalent_of(said.terms) is some(earlier) { return earlier }
   made = Rule { number: @next_number, wording: said.wording, terms: said.terms, author }
   @next_number += 1
   @rules.push(made)

@@ -12,6 +12,8 @@ pub fn is_in_earshot(a: Spot, b: Spot) -> Bool {
 // A rule can't have more than seven conditions without padding, so a full breath is enough for any.
 pub fn breath_needed(terms: Terms) -> Size { 30 + 10 * terms.conditions.size }
 
+spec fn price(terms: Terms) -> Int { 30 + 10 * terms.conditions.size }
+
 pub data TooLittleBreath { needed: Int, left: Int }
 
 // `listeners` were in earshot, and `learners` hadn't heard the rule. Only `learners` can include
@@ -22,28 +24,35 @@ pub data Shout { rule: Rule, is_new: Bool, listeners: List<Id>, learners: List<I
 fn Playground.spread(edit self, at: Int, said: Utterance) -> Shout fails TooLittleBreath {
   require 0 <= at < @children.size
   spec shouter = (old @children)[at]
-  claim fails == (shouter.breath < breath_needed(said.terms))
+  spec is_repeat = any earlier in (old self).book.rules { mean_the_same(earlier.terms, said.terms) }
+
+  // The price is that of the rule which comes out, so other words don't make a repeat cheaper.
+  claim if not is_repeat { fails == (shouter.breath < price(said.terms)) }
+  claim every earlier in (old self).book.rules {
+    if mean_the_same(earlier.terms, said.terms) { fails == (shouter.breath < price(earlier.terms)) }
+  }
+
   claim if fails { identical(self, old self) }
   claim if succeeds {
-    @children[at].breath == shouter.breath - breath_needed(said.terms)
+    @children[at].breath == shouter.breath - price(result.rule.terms)
   }
 
   claim if succeeds {
-    result.rule.terms == said.terms and @book.rules.has(result.rule)
+    mean_the_same(result.rule.terms, said.terms) and @book.rules.has(result.rule)
   }
 
   // Repeating a rule never changes its wording or makes it newer.
   claim if succeeds {
     every earlier in (old self).book.rules {
-      if earlier.terms == said.terms {
+      if mean_the_same(earlier.terms, said.terms) {
         result.rule == earlier and @book.value == (old self).book.value
       }
     }
   }
 
   // Any other shout makes the newest rule, and leaves the others as they were.
-  claim if succeeds and every earlier in (old self).book.rules { earlier.terms != said.terms } {
-    result.rule.wording == said.wording and @book.rules == (old self).book.rules + [result.rule]
+  claim if succeeds and not is_repeat {
+    result.rule.utterance() == said and @book.rules == (old self).book.rules + [result.rule]
   }
 
   // Those in earshot adopt the rule. Nobody learns anything else, or forgets anything.
@@ -60,7 +69,7 @@ fn Playground.spread(edit self, at: Int, said: Utterance) -> Shout fails TooLitt
   }
 
   Child { id, mind, spot, breath, .. } = @children[at]
-  needed = breath_needed(said.terms)
+  needed = breath_needed(@book.equivalent_of(said.terms)?.terms else said.terms)
   if breath < needed { fail TooLittleBreath { needed, left: breath } }
   @children[at].spend_breath(needed)
 
