@@ -2,7 +2,7 @@
 import ./child { Child }
 import ./referee { Dispute, Ruling }
 import ./rule { Question, Situation }
-import ./rulebook { Rulebook }
+import ./rulebook { Number, Rulebook }
 
 pub type Outcome = tagged | cannot_tag | safe | ball_taken | ball_kept
 
@@ -14,6 +14,12 @@ pub fn Verdict.deciding_ruling(self) -> read Ruling {
 }
 
 fn dispute(question: Question, about: Child, other: Child) -> Dispute {
+  claim result.question == question and result.situation == about.situation()
+  claim every number: Number {
+    (result.heard.has(number) and result.other_heard.has(number))
+      == (about.knows(number) and other.knows(number))
+  }
+
   Dispute {
     question,
     situation: about.situation(),
@@ -57,17 +63,39 @@ spec fn cites_only_shared_rules(verdict: Verdict, a: Child, b: Child) -> Bool {
   }
 }
 
+// The verdict has the right outcome, and the right ruling on each question that led to it.
+pub spec fn settles_tag(verdict: Verdict, book: Rulebook, chaser: Child, runner: Child) -> Bool {
+  verdict.rulings.size >= 1
+    and referee.is_right(verdict.rulings[0], book, dispute(:can_tag, chaser, runner))
+    and if is_ruled(book, :can_tag, false, chaser, runner) {
+      verdict.outcome == :cannot_tag and verdict.rulings.size == 1
+    } else {
+      verdict.outcome
+          == (if is_ruled(book, :is_safe, true, runner, chaser) { :safe } else { :tagged })
+        and verdict.rulings.size == 2
+        and referee.is_right(verdict.rulings[1], book, dispute(:is_safe, runner, chaser))
+    }
+}
+
+pub spec fn settles_snatch(
+  verdict: Verdict,
+  book: Rulebook,
+  snatcher: Child,
+  holder: Child,
+) -> Bool {
+  verdict.outcome
+      == (if is_ruled(book, :keeps_ball, true, holder, snatcher) {
+        :ball_kept
+      } else {
+        :ball_taken
+      })
+    and verdict.rulings.size == 1
+    and referee.is_right(verdict.rulings[0], book, dispute(:keeps_ball, holder, snatcher))
+}
+
 pub fn try_tag(book: Rulebook, edit chaser: Child, edit runner: Child, now: Int) -> Verdict {
   require chaser.is_it() and not runner.is_it()
-  claim result.outcome
-    == if is_ruled(book, :can_tag, false, old chaser, old runner) {
-      :cannot_tag
-    } else if is_ruled(book, :is_safe, true, old runner, old chaser) {
-      :safe
-    } else {
-      :tagged
-    }
-
+  claim settles_tag(result, book, old chaser, old runner)
   claim runner.is_it() == (result.outcome == :tagged) and chaser.is_it() != runner.is_it()
 
   // Nobody loses a tag to a rule that they haven't heard, or has one quoted at them.
@@ -88,10 +116,11 @@ pub fn try_tag(book: Rulebook, edit chaser: Child, edit runner: Child, now: Int)
 
 pub fn try_snatch(book: Rulebook, edit snatcher: Child, edit holder: Child, now: Int) -> Verdict {
   require snatcher.ball is none and holder.ball is not none
-  claim if is_ruled(book, :keeps_ball, true, old holder, old snatcher) {
-    result.outcome == :ball_kept and holder.ball == old holder.ball and snatcher.ball is none
+  claim settles_snatch(result, book, old snatcher, old holder)
+  claim if result.outcome == :ball_kept {
+    holder.ball == old holder.ball and snatcher.ball is none
   } else {
-    result.outcome == :ball_taken and snatcher.ball == old holder.ball and holder.ball is none
+    snatcher.ball == old holder.ball and holder.ball is none
   }
 
   // Nobody is denied a ball by a rule that they haven't heard, or has one quoted at them.

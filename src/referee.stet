@@ -20,9 +20,7 @@ pub spec fn binds(each: Rule, dispute: Dispute) -> Bool {
   dispute.heard.has(each.number)
     and dispute.other_heard.has(each.number)
     and each.terms.question == dispute.question
-    and every condition in each.terms.conditions {
-      dispute.situation.shows(condition.fact) == condition.is_true
-    }
+    and rule.covers(each.terms, dispute.situation)
 }
 
 // The one with more conditions wins, and then the newer one.
@@ -36,6 +34,28 @@ pub spec fn prevails(winner: Rule, book: Rulebook, dispute: Dispute) -> Bool {
   binds(winner, dispute) and every rival in book.rules {
     if binds(rival, dispute) and rival.terms.answer != winner.terms.answer { beats(winner, rival) }
   }
+}
+
+// The rule binds the two children, and no other that does and gives the same answer beats it.
+pub spec fn leads_its_side(leader: Rule, book: Rulebook, dispute: Dispute) -> Bool {
+  book.rules.has(leader) and binds(leader, dispute) and every ally in book.rules {
+    if binds(ally, dispute) and ally.terms.answer == leader.terms.answer { not beats(ally, leader) }
+  }
+}
+
+// The ruling names the strongest rule on each side, and overlooks none that both have heard.
+pub spec fn is_right(ruling: Ruling, book: Rulebook, dispute: Dispute) -> Bool {
+  ruling.question == dispute.question
+    and match ruling.winner {
+      some(winner) => leads_its_side(winner, book, dispute) and prevails(winner, book, dispute)
+      none => every each in book.rules { not binds(each, dispute) }
+    }
+    and match ruling.loser {
+      some(loser) => leads_its_side(loser, book, dispute) and loser.terms.answer != ruling.answer()
+      none => every each in book.rules {
+        if binds(each, dispute) { each.terms.answer == ruling.answer() }
+      }
+    }
 }
 
 // Rules compare by this, and the greater wins.
@@ -64,16 +84,7 @@ fn strongest(book: Rulebook, dispute: Dispute, answer: Bool) -> Rule? {
 }
 
 pub fn decide(book: Rulebook, dispute: Dispute) -> Ruling {
-  claim result.question == dispute.question
-  claim if result.winner is some(winner) {
-    book.rules.has(winner) and prevails(winner, book, dispute)
-  }
-
-  // A rule that both have heard is never overlooked.
-  claim (result.winner is none) == every each in book.rules { not binds(each, dispute) }
-  claim if result.loser is some(loser) {
-    book.rules.has(loser) and binds(loser, dispute) and loser.terms.answer != result.answer()
-  }
+  claim is_right(result, book, dispute)
 
   question = dispute.question
   match (strongest(book, dispute, true), strongest(book, dispute, false)) {

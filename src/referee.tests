@@ -49,3 +49,18 @@ test "a rule about somebody else, or something else, has no say" {
   shouts = ["anyone is safe", "nobody on the sand is safe", "nobody running can tag"]
   expect ask(shouts, [1, 2, 3], [1, 2, 3]) == (true, 1, none)
 }
+
+test "of several rules on each side, the strongest of each is named" {
+  shouts = [
+    "anyone running on the grass is safe",
+    "nobody running is safe",
+    "nobody on the grass is safe",
+    "nobody is safe",
+    "anyone is safe",
+    "anyone running is safe unless out of breath",
+    "anyone running is safe",
+  ]
+  all = [1, 2, 3, 4, 5, 6, 7]
+  expect ask(shouts, all, all) == (true, 6, 3)
+  expect ask(shouts, all, [1, 2, 4, 5, 7]) == (true, 1, 2)
+}
