@@ -27,6 +27,20 @@ pub type Playground {
   meetings: List<Meeting> = [],  // the recent ones
   notices: List<Notice> = [],
 }
+  // No two children have the same id, and none is used again.
+  claim every i in 0..@children.size {
+    @children[i].id < @next_id and every j in 0..i { @children[j].id != @children[i].id }
+  }
+
+  // A rule stays in play while anybody knows it.
+  claim every one in @children {
+    every number in one.heard.value {
+      any each in @book.rules { each.number == number }
+    }
+  }
+
+  // Whatever happens, a rule's number never comes to stand for other words, or another meaning.
+  claim every method { @book.value.follows((old self).book.value) }
 
 fn Playground.empty(seed: Int) -> Playground {
   Playground { book: Frozen.of(Rulebook()), rng: random.new(seed) }

@@ -141,6 +141,19 @@ test "a rule that two children think of is one rule, until all who know it have 
     == `You shout rule 2, "anybody is safe if hopping". Nobody is in earshot. Breath: 60.`
 }
 
+test "when a rule dies out, the others keep their words and their ages" {
+  var game = Playground.empty(1)
+  for index, text in ["anyone is safe", "nobody hopping can tag", "nobody is safe"] {
+    _ = game.say(game.put("Crier{index}", Spot { x: 20 * index, y: 0 }), "shout {text}")
+  }
+
+  var expected = copy game.book.rules
+  gone = each(0..3)
+  _ = expected.remove(gone)
+  game.leave(game.children[gone].id)
+  expect game.book.rules == expected and game.book.next_number == 4
+}
+
 test "a child without the breath can't shout until they've got it back, and is slow" {
   var game = Playground.empty(1)
   ann = game.put("Ann", Spot { x: 0, y: 0 })

@@ -27,6 +27,13 @@ pub type Rulebook { pub readonly rules: List<Rule> = [], pub readonly next_numbe
     }
   }
 
+// Each rule is exactly as it was in the earlier book, or is newer than all that ever were in it.
+pub spec fn Rulebook.follows(self, earlier: Rulebook) -> Bool {
+  @next_number >= earlier.next_number and every each in @rules {
+    earlier.rules.has(each) or each.number >= earlier.next_number
+  }
+}
+
 pub fn Rulebook.new() -> Rulebook { Rulebook {} }
 
 // The rule going round that means the same, however it was put.
@@ -59,4 +66,8 @@ pub fn Rulebook.record(edit self, said: Utterance, author: Id?) -> Rule {
 }
 
 // Takes out rules, which doesn't change the others or free any number.
-pub fn Rulebook.retain(edit self, keep: fn(Rule) -> Bool) { @rules.retain(keep) }
+pub fn Rulebook.retain(edit self, keep: fn(Rule) -> Bool) {
+  claim @rules == (old @rules).filter(keep) and @next_number == old @next_number
+
+  @rules.retain(keep)
+}
