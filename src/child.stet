@@ -39,8 +39,12 @@ pub type Child {
   pub stuck_until: Int = 0,   // Until this tick, the child can't move or start a meeting.
   pub warned_until: Int = 0,  // Until this tick, they aren't told again that It is after them.
 }
+  // A child learns only by hearing, and never forgets.
+  claim every method except [hear] { identical(@heard, old @heard) }
 
 pub fn Child.new(id: Id, name: Str, mind: Mind, spot: Spot) -> Child {
+  claim every number: Number { not result.knows(number) }
+
   Child {
     id,
     name,

@@ -108,6 +108,10 @@ fn explain(nonsense: Nonsense) -> Text {
 }
 
 fn repeat(edit game: Playground, id: Id, word: Str) -> Text {
+  claim every player in (old game).children {
+    if player.id == id { game.has_only_retold(old game, player) }
+  }
+
   known = game.book.rules.first_where(
     each => word.to_int() == each.number and game.child(id).knows(each.number)
   ) else return "You haven't heard a rule with that number. Try `rules`."

@@ -1,5 +1,6 @@
 // Plays whole games of generated commands, and checks NOTES.md's rules from the outside: by what
 // players are told, and what they could see.
+import ./child { Child }
 import ./rule { Fact }
 
 type Seat = Int where 0 <= it < 3
@@ -28,8 +29,14 @@ table Effect | words: Str {
 
 const names = ["ann", "bob", "cat"]
 
-// `wordings` has how each rule was first quoted to anyone.
-type Game { ground: Playground, seats: [Id?; 3], wordings: Map<Int, Text> = Map() }
+// `wordings` has how each rule was first quoted to anyone, and `earlier` has the children as they
+// were at the last check.
+type Game {
+  ground: Playground,
+  seats: [Id?; 3],
+  wordings: Map<Int, Text> = Map(),
+  earlier: List<Child> = [],
+}
 
 fn Game.enter(edit self, seat: Seat, line: Str) {
   if @seats[seat] is some(id) { run(edit @ground, id, line) }
@@ -68,6 +75,26 @@ fn quotations(line: Str) -> List<(Int, Text)> {
   })
 }
 
+// A child who wasn't there at the last check has come in at the gate, having heard nothing.
+fn Game.as_earlier(self, one: Child) -> Child {
+  @earlier.first_where(each => each.id == one.id)
+    else Child(one.id, one.name, one.mind, Place.gate.middle())
+}
+
+// In a tick, a child may shout before or after they move, and so may the listener have moved.
+fn Game.could_have_heard(self, listener: Child, number: Int) -> Bool {
+  @ground.children.any(shouter => {
+    (shouter_was, listener_was) = (@as_earlier(shouter), @as_earlier(listener))
+    shouter.knows(number)
+      and shouter.breath < shouter_was.breath
+      and [
+        shouter_was.spot.steps_to(listener_was.spot),
+        shouter_was.spot.steps_to(listener.spot),
+        shouter.spot.steps_to(listener.spot),
+      ].any(steps => steps <= 7)
+  })
+}
+
 fn Game.check(edit self) {
   children = copy @ground.children
   expect children.count(each => each.is_it()) == 3
@@ -89,16 +116,22 @@ fn Game.check(edit self) {
 
   for one in children {
     for number in one.heard.value { expect @ground.book.rules.any(each => each.number == number) }
+    was = @as_earlier(one)
+    expect one.heard.value.has_all(was.heard.value)
+    for number in one.heard.value { expect was.knows(number) or @could_have_heard(one, number) }
   }
+
+  @earlier = children
 }
 
 fn new_game(seed: Int) -> Game {
   var game = Game { ground: Playground(seed), seats: [none; 3] }
+  game.earlier = game.ground.children
   for seat in 0..3 { game.play(:come_or_go(seat)) }
   game
 }
 
-test "whatever players do, there are three Its and eight balls, and rules keep their words" (
+test "whatever players do, there are three Its and eight balls, and rules spread by shouts, unchanged" (
   seed: u8,
   steps: List<Step>,
 ) {

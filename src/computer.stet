@@ -133,6 +133,8 @@ fn Playground.wander(edit self, at: Int) {
 // Repeats a rule that would be news to somebody in earshot. New rules and players' rules are the
 // likeliest, but any has a chance, or an older one would stop short of the far corners.
 fn Playground.pass_on_a_rule(edit self, at: Int) {
+  claim @has_only_retold(old self, (old @children)[at])
+
   teller = @children[at]
   nearby = @children.filter(each => is_in_earshot(each.spot, teller.spot))
   news = @book.rules.filter(each => {

@@ -6,8 +6,13 @@ import cli
 import net
 import tasks
 import server/listener
+import ./child { Child }
+import ./playground { Playground }
 import ./state { Shared }
 import ./talk
+
+// Nothing in the program teaches a child a rule but a shout.
+claim never uses Child.hear except [Playground.spread]
 
 data Options is cli.Cli {
   listen: net.Address,  // where players connect

@@ -42,6 +42,20 @@ pub type Playground {
   // Whatever happens, a rule's number never comes to stand for other words, or another meaning.
   claim every method { @book.value.follows((old self).book.value) }
 
+  // Nobody learns a rule, or comes in knowing one, or forgets one. The exceptions are the methods
+  // that lead to a shout, and main.stet claims that they teach by that shout alone.
+  claim every method except [
+    spread,
+    shout,
+    pass_on_a_rule,
+    protest,
+    think,
+    meet,
+    hold_meetings,
+    tick,
+  ] { @knows_no_more_than(old self) }
+  claim every method { @forgets_nothing_of(old self) }
+
 fn Playground.empty(seed: Int) -> Playground {
   Playground { book: Frozen.of(Rulebook()), rng: random.new(seed) }
 }
@@ -99,10 +113,15 @@ pub fn Playground.leave(edit self, id: Id) {
 }
 
 pub fn Playground.tick(edit self) {
+  // A computer-run child shouts only to pass on a rule that they know, or to make one up.
+  claim never uses Playground.spread except [Playground.pass_on_a_rule, Playground.protest]
+
   @now += 1
   @call_a_child_home()
   @relieve_tired_its()
   for at in 0..@children.size {
+    invariant @forgets_nothing_of(old self)
+
     if @children[at].mind is :computer(_) { @think(at) }
     @move(at)
     @pick_up_ball(at)

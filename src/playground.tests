@@ -203,6 +203,39 @@ test "computer-run children carry a rule to the far corners, in the same words" 
   }
 }
 
+test "a computer-run child passes on the rule that they know, and no other" {
+  var game = Playground.empty(1)
+  _ = game.say(game.put("Ann", Spot { x: 70, y: 0 }), "shout anyone is safe")
+  mo = game.admit("Mo", :computer(minute), Spot { x: 0, y: 0 })
+  _ = game.say(game.put("Bob", Spot { x: 0, y: 7 }), "shout anyone can tag")
+  cat = game.put("Cat", Spot { x: 7, y: 0 })
+  for _ in 0..20 { game.pass_on_a_rule(game.position_of(mo)) }
+  expect game.read(cat) == `Mo repeats rule 2, "anyone can tag".`
+  expect not game.child(mo).knows(1) and game.child(mo).breath == 70
+}
+
+test "a newcomer has heard nothing" {
+  var game = Playground.empty(1)
+  _ = game.say(game.put("Ann", Place.gate.middle()), "shout anyone is safe")
+  if each(true, false) {
+    game.add_computer_child(Place.gate.middle())
+  } else {
+    _ = game.join("Bob")
+  }
+
+  expect game.children[1].heard.value.is_empty()
+}
+
+test "a meeting teaches nothing, to the two who meet or to onlookers" {
+  var (game, _, _) =
+    face_off([("both", each("anyone is safe", "nobody is safe")), ("ann", "nobody can tag")])
+  _ = game.put("Cat", Spot { x: 13, y: 8 })
+  _ = game.admit("Mo", :computer(minute), Spot { x: 13, y: 6 })
+  before = game.children.map(one => one.heard.value.keys())
+  game.meet(0, 1)
+  expect game.children.map(one => one.heard.value.keys()) == before
+}
+
 test "children who go home are replaced, even if players have taken every other name" {
   var game = Playground(1)
   for name in computer_names.words() { _ = game.join(name) }

@@ -20,6 +20,39 @@ pub data TooLittleBreath { needed: Int, left: Int }
 // the shouter.
 pub data Shout { rule: Rule, is_new: Bool, listeners: List<Id>, learners: List<Id> }
 
+spec fn Playground.has_heard(self, id: Id, number: Number) -> Bool {
+  any one in @children { one.id == id and one.knows(number) }
+}
+
+// Whatever a child knows, that same child knew earlier.
+spec fn Playground.knows_no_more_than(self, earlier: Playground) -> Bool {
+  every id: Id {
+    every number: Number {
+      if @has_heard(id, number) { earlier.has_heard(id, number) }
+    }
+  }
+}
+
+// Each child has come in since, or knows all that they did.
+spec fn Playground.forgets_nothing_of(self, earlier: Playground) -> Bool {
+  @next_id >= earlier.next_id and every one in @children {
+    one.id >= earlier.next_id or any before in earlier.children {
+      before.id == one.id and every number in before.heard.value { one.knows(number) }
+    }
+  }
+}
+
+// Nobody has learned a rule that the teller didn't know, and there's no new one.
+pub spec fn Playground.has_only_retold(self, earlier: Playground, teller: Child) -> Bool {
+  @book.value == earlier.book.value
+    and @children.size == earlier.children.size
+    and every i in 0..@children.size {
+      every number in @children[i].heard.value {
+        earlier.children[i].knows(number) or teller.knows(number)
+      }
+    }
+}
+
 // Every shout and every repeat comes through here, whoever makes it.
 fn Playground.spread(edit self, at: Int, said: Utterance) -> Shout fails TooLittleBreath {
   require 0 <= at < @children.size
