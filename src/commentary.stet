@@ -4,6 +4,8 @@ import ./encounter { Outcome, Verdict }
 import ./referee { Ruling }
 import ./rulebook { Rule, Rulebook }
 
+const no_rule = "No rule that you both know applies."
+
 table to_challenger(outcome: Outcome, other: Str) -> Text {
   :tagged     | _ => "You tag {other}! You're not It any more, and you run for it."
   :cannot_tag | _ => "You catch {other}, but you cannot tag."
@@ -30,10 +32,42 @@ pub fn to_onlooker(outcome: Outcome, challenger: Str, defender: Str) -> Text? {
 }
 
 fn why(winner: Rule, loser: Rule?) -> Text {
+  claim result.starts_with("What prevails is {winner.quoted()}")
+  claim if loser is some(rival) { result.ends_with("it beats {rival.quoted()}.") }
+
   rival = loser else return "What prevails is {winner.quoted()}, which you both know."
   (more, fewer) = (winner.terms.conditions.size, rival.terms.conditions.size)
   reason: Text = if more > fewer { "has more conditions ({more} to {fewer})" } else { "is newer" }
   "What prevails is {winner.quoted()}. It {reason}, so it beats {rival.quoted()}."
+}
+
+// A line for each rule that prevailed. A tag asks two questions, so it may have two.
+fn reasons(verdict: Verdict) -> List<Text> {
+  claim every ruling in verdict.rulings {
+    if ruling.winner is some(winner) { result.has(why(winner, ruling.loser)) }
+  }
+
+  // No other rule is said to have prevailed.
+  claim if every ruling in verdict.rulings { ruling.winner is none } {
+    result == [no_rule]
+  } else {
+    every line in result {
+      any ruling in verdict.rulings {
+        ruling.winner is some(winner) and line == why(winner, ruling.loser)
+      }
+    }
+  }
+
+  lines = verdict.rulings.filter_map(ruling => why(try ruling.winner, ruling.loser))
+  if lines.is_empty() { [no_rule] } else { lines }
+}
+
+// The rule that would have turned a ruling, if only the other child had heard it too.
+fn unshared_rule(book: Rulebook, ruling: Ruling, about: Child, reader: Child) -> Rule? {
+  claim if result is some(unshared) { reader.knows(unshared.number) }
+
+  expected = encounter.expected_by(book, reader, ruling.question, about.situation())
+  if expected.answer() != ruling.answer() { expected.winner } else { none }
 }
 
 // Explains a meeting to one of the two children, given as they were when they met. It quotes only
@@ -45,27 +79,22 @@ pub fn explain(
   defender: Child,
   is_for_challenger: Bool,
 ) -> Text {
-  (reader, other) = if is_for_challenger { (challenger, defender) } else { (defender, challenger) }
-  var lines: List<Text> = [
-    if is_for_challenger {
-      to_challenger(verdict.outcome, other.name)
-    } else {
-      to_defender(verdict.outcome, other.name)
-    },
-  ]
+  claim every line in reasons(verdict) { result.contains(line) }
 
-  for ruling in verdict.rulings {
-    if ruling.winner is some(winner) { lines.push(why(winner, ruling.loser)) }
+  (reader, other) = if is_for_challenger { (challenger, defender) } else { (defender, challenger) }
+  var text = if is_for_challenger {
+    to_challenger(verdict.outcome, other.name)
+  } else {
+    to_defender(verdict.outcome, other.name)
   }
 
-  if lines.size == 1 { lines.push("No rule that you both know applies.") }
+  for line in reasons(verdict) { text.add("\n  {line}") }
   for ruling in verdict.rulings {
     about = if ruling.question.is_about_challenger() { challenger } else { defender }
-    expected = encounter.expected_by(book, reader, ruling.question, about.situation())
-    if expected.answer() != ruling.answer() and expected.winner is some(unshared) {
-      lines.push("{other.name} hasn't heard {unshared.quoted()}.")
+    if unshared_rule(book, ruling, about, reader) is some(unshared) {
+      text.add("\n  {other.name} hasn't heard {unshared.quoted()}.")
     }
   }
 
-  lines.join("\n  ")
+  text
 }

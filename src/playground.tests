@@ -386,6 +386,28 @@ test "a conflict is explained by the number of conditions, and then by age" {
   expect game.read(bob) == explanation
 }
 
+test "a tag that passes one rule and is stopped by another names both, to both children" {
+  var (game, ann, bob) = face_off([
+    ("both", "nobody can tag"),
+    ("both", "anyone running can tag"),
+    ("both", "anyone on the grass is safe"),
+  ])
+  game.wait(1)
+  reasons = [
+    `What prevails is rule 2, "anyone running can tag". It has more conditions (1 to 0), so it beats rule 1, "nobody can tag".`,
+    `What prevails is rule 3, "anyone on the grass is safe", which you both know.`,
+  ].join("\n  ")
+  expect game.read(ann) == "You catch Bob, who is safe.\n  {reasons}"
+  expect game.read(bob) == "Ann catches you, but you're safe.\n  {reasons}"
+}
+
+test "a rule that never came into it isn't named" {
+  var (game, ann, _) = face_off([("both", "nobody can tag"), ("both", "anyone is safe")])
+  game.wait(1)
+  expect game.read(ann)
+    == "You catch Bob, but you cannot tag.\n  What prevails is rule 1, \"nobody can tag\", which you both know."
+}
+
 test "a rule about tagging looks at It, and one about being safe looks at the runner" {
   (text, headline) = each(
     ("anyone running cannot tag", "You catch Bob, but you cannot tag."),
