@@ -154,6 +154,8 @@ fn Playground.pass_on_a_rule(edit self, at: Int) {
 // A computer-run child who comes off worse may make up a rule that would have turned that ruling.
 // `situation` is that of the child whom the ruling was about.
 fn Playground.protest(edit self, loser: Id, ruling: Ruling, situation: Situation) {
+  claim @stands_as(old self)
+
   if @child(loser).mind == :player or not @rng.chance(protest_chance) { return }
   count = max(ruling.winner?.terms.conditions.size else 0, @rng.between(1, 2))
   var facts = Fact.all.filter(fact => situation.shows(fact))

@@ -64,7 +64,7 @@ spec fn cites_only_shared_rules(verdict: Verdict, a: Child, b: Child) -> Bool {
 }
 
 // The verdict has the right outcome, and the right ruling on each question that led to it.
-pub spec fn settles_tag(verdict: Verdict, book: Rulebook, chaser: Child, runner: Child) -> Bool {
+spec fn settles_tag(verdict: Verdict, book: Rulebook, chaser: Child, runner: Child) -> Bool {
   verdict.rulings.size >= 1
     and referee.is_right(verdict.rulings[0], book, dispute(:can_tag, chaser, runner))
     and if is_ruled(book, :can_tag, false, chaser, runner) {
@@ -77,12 +77,7 @@ pub spec fn settles_tag(verdict: Verdict, book: Rulebook, chaser: Child, runner:
     }
 }
 
-pub spec fn settles_snatch(
-  verdict: Verdict,
-  book: Rulebook,
-  snatcher: Child,
-  holder: Child,
-) -> Bool {
+spec fn settles_snatch(verdict: Verdict, book: Rulebook, snatcher: Child, holder: Child) -> Bool {
   verdict.outcome
       == (if is_ruled(book, :keeps_ball, true, holder, snatcher) {
         :ball_kept
@@ -91,6 +86,15 @@ pub spec fn settles_snatch(
       })
     and verdict.rulings.size == 1
     and referee.is_right(verdict.rulings[0], book, dispute(:keeps_ball, holder, snatcher))
+}
+
+// It tries for a tag, and anyone else for the ball.
+pub spec fn settles(verdict: Verdict, book: Rulebook, challenger: Child, defender: Child) -> Bool {
+  if challenger.is_it() {
+    settles_tag(verdict, book, challenger, defender)
+  } else {
+    settles_snatch(verdict, book, challenger, defender)
+  }
 }
 
 pub fn try_tag(book: Rulebook, edit chaser: Child, edit runner: Child, now: Int) -> Verdict {

@@ -30,8 +30,22 @@ fn wants_something(challenger: Child, defender: Child) -> Bool {
     and (challenger.is_it() or (challenger.ball is none and defender.ball is not none))
 }
 
+// They're within a step, something is at stake, and the challenger isn't being made to wait.
+spec fn Playground.are_due_to_meet(self, challenger: Child, defender: Child) -> Bool {
+  challenger.spot.steps_to(defender.spot) <= 1
+    and not defender.is_it()
+    and (challenger.is_it() or (challenger.ball is none and defender.ball is not none))
+    and @now >= challenger.stuck_until
+    and not @have_just_met(challenger.id, defender.id)
+}
+
 // Finds whom a child challenges. In a crowd, it's the one that they were chasing.
 fn Playground.find_defender(self, challenger: Child) -> Int? {
+  claim match result {
+    some(at) => 0 <= at < @children.size and @are_due_to_meet(challenger, @children[at])
+    none => every each in @children { not @are_due_to_meet(challenger, each) }
+  }
+
   within_reach =
     @children.filter(each => wants_something(challenger, each) and @can_meet(challenger, each))
   @find((try within_reach.min_by(each => challenger.order != :chase(each.id))).id)
@@ -45,7 +59,55 @@ fn Playground.hold_meetings(edit self) {
   }
 }
 
+// The same children are It, and every ball is where it was.
+spec fn Playground.stands_as(self, earlier: Playground) -> Bool {
+  @loose_balls == earlier.loose_balls
+    and @children.size == earlier.children.size
+    and every i in 0..@children.size {
+      @children[i].is_it() == earlier.children[i].is_it()
+        and @children[i].ball == earlier.children[i].ball
+        and @children[i].mind == earlier.children[i].mind
+    }
+}
+
+// Who is It and who has a ball are as the outcome says, and as they were for everybody else.
+spec fn Playground.shows_outcome(
+  self,
+  outcome: Outcome,
+  earlier: Playground,
+  at: Int,
+  other: Int,
+) -> Bool {
+  @children.size == earlier.children.size and every i in 0..@children.size {
+    swapped = if i == at { other } else if i == other { at } else { i }
+    @children[i].is_it() == earlier.children[if outcome == :tagged { swapped } else { i }].is_it()
+      and @children[i].ball
+        == earlier.children[if outcome == :ball_taken { swapped } else { i }].ball
+  }
+}
+
+// If the child is a player, the line is among the notices after the first `since`.
+spec fn Playground.has_told(self, reader: Child, line: Text, since: Int) -> Bool {
+  reader.mind != :player or any i in 0..@notices.size {
+    i >= since and @notices[i].to == reader.id and @notices[i].line == line
+  }
+}
+
 fn Playground.meet(edit self, at: Int, other: Int) {
+  proved require 0 <= at < @children.size and 0 <= other < @children.size
+  proved require @are_due_to_meet(@children[at], @children[other])
+
+  // One verdict follows from the rules that both knew, is what happens, and is what both are told.
+  spec book = (old self).book.value
+  spec a = (old @children)[at]
+  spec b = (old @children)[other]
+  claim any settled: Verdict {
+    encounter.settles(settled, book, a, b)
+      and @shows_outcome(settled.outcome, old self, at, other)
+      and @has_told(a, commentary.explain(book, settled, a, b, true), old @notices.size)
+      and @has_told(b, commentary.explain(book, settled, a, b, false), old @notices.size)
+  }
+
   (challenger, defender) = (copy @children[at], copy @children[other])
   verdict = @children.edit_two(at, other, (a, b) => {
     if a.is_it() {
@@ -64,18 +126,41 @@ fn Playground.meet(edit self, at: Int, other: Int) {
   @meetings.push(Meeting { a: challenger.id, b: defender.id, tick: @now })
   @announce(verdict, challenger, defender)
 
-  for ruling in verdict.rulings { @credit_author(ruling, challenger, defender) }
+  spec announced = self
+  prove encounter.settles(verdict, book, a, b)
+  prove @shows_outcome(verdict.outcome, old self, at, other)
+  prove @has_told(a, commentary.explain(book, verdict, a, b, true), old @notices.size)
+  prove @has_told(b, commentary.explain(book, verdict, a, b, false), old @notices.size)
+
+  for ruling in verdict.rulings {
+    invariant @stands_as(announced) and announced.notices.is_prefix_of(@notices)
+
+    @credit_author(ruling, challenger, defender)
+  }
 
   deciding = verdict.deciding_ruling()
   about = if deciding.question.is_about_challenger() { challenger } else { defender }
   loser = if verdict.outcome is :tagged | :ball_taken { defender } else { challenger }
   @protest(loser.id, deciding, about.situation())
+  prove @shows_outcome(verdict.outcome, old self, at, other)
+  prove @has_told(a, commentary.explain(book, verdict, a, b, true), old @notices.size)
+  prove @has_told(b, commentary.explain(book, verdict, a, b, false), old @notices.size)
 }
 
 fn Playground.announce(edit self, verdict: Verdict, challenger: Child, defender: Child) {
-  for (reader, is_challenger) in [(challenger.id, true), (defender.id, false)] {
-    @tell(reader, commentary.explain(@book.value, verdict, challenger, defender, is_challenger))
+  claim identical(self, Playground { ..old self, notices: @notices })
+  claim every (reader, is_challenger) in [(challenger, true), (defender, false)] {
+    if any one in @children { one.id == reader.id and one.mind == reader.mind } {
+      @has_told(
+        reader,
+        commentary.explain(@book.value, verdict, challenger, defender, is_challenger),
+        old @notices.size,
+      )
+    }
   }
+
+  @tell(challenger.id, commentary.explain(@book.value, verdict, challenger, defender, true))
+  @tell(defender.id, commentary.explain(@book.value, verdict, challenger, defender, false))
 
   if verdict.outcome == :ball_taken and defender.ball is some(ball) {
     way = challenger.spot.bearing_of(ball.goal.middle())
@@ -91,6 +176,8 @@ fn Playground.announce(edit self, verdict: Verdict, challenger: Child, defender:
 // A player scores the first time that their rule decides other children's meeting at each place,
 // so it pays to get a rule carried far.
 fn Playground.credit_author(edit self, ruling: Ruling, challenger: Child, defender: Child) {
+  claim @stands_as(old self)
+
   winner = ruling.winner else return
   made_a_difference = ruling.loser is not none or ruling.answer() != ruling.question.usual_answer
   id = winner.author else return

@@ -5,7 +5,7 @@ part moving, shouting, meeting, being_it, balls, computer
 import random
 import ./child { Ball, Child, Id, Mind, Order }
 import ./commentary
-import ./encounter { Verdict }
+import ./encounter { Outcome, Verdict }
 import ./grammar { Utterance }
 import ./ground { Direction, Place, Spot }
 import ./referee { Ruling }
@@ -55,6 +55,9 @@ pub type Playground {
     tick,
   ] { @knows_no_more_than(old self) }
   claim every method { @forgets_nothing_of(old self) }
+
+  // What a player has been told waits until it's taken to be sent.
+  claim every method except [take_notices] { (old @notices).is_prefix_of(@notices) }
 
 fn Playground.empty(seed: Int) -> Playground {
   Playground { book: Frozen.of(Rulebook()), rng: random.new(seed) }

@@ -89,7 +89,7 @@ fn Playground.spread(edit self, at: Int, said: Utterance) -> Shout fails TooLitt
   }
 
   // Those in earshot adopt the rule. Nobody learns anything else, or forgets anything.
-  claim @children.size == old @children.size
+  claim @stands_as(old self)
   claim if succeeds {
     every i in 0..@children.size {
       every number: Number {
