@@ -8,7 +8,13 @@ pub const no_loose_ball = "Every ball is taken. Chase a child who has one."
 
 pub data LooseBall { ball: Ball, spot: Spot }
 
+spec fn Playground.balls_in_play(self) -> Int {
+  @loose_balls.size + @children.count(each => each.ball is not none)
+}
+
 fn Playground.throw_in_ball(edit self) {
+  claim @balls_in_play() == (old self).balls_in_play() + 1
+
   spot = @random_spot()
   goals = Place.all.filter(place => place.middle().steps_to(spot) >= shortest_carry)
   goal = @rng.choice(goals) else panic("some place is far from any spot")

@@ -56,6 +56,9 @@ pub type Playground {
   ] { @knows_no_more_than(old self) }
   claim every method { @forgets_nothing_of(old self) }
 
+  // No ball is ever lost, and none appears from nowhere.
+  claim every method except [throw_in_ball] { @balls_in_play() == (old self).balls_in_play() }
+
   // What a player has been told waits until it's taken to be sent.
   claim every method except [take_notices] { (old @notices).is_prefix_of(@notices) }
 
@@ -65,6 +68,8 @@ fn Playground.empty(seed: Int) -> Playground {
 
 // A playground with a game already going. The same seed and commands give the same game.
 pub fn Playground.new(seed: Int) -> Playground {
+  claim result.balls_in_play() == 8
+
   var game = Playground.empty(seed)
   for _ in 0..computer_children {
     spot = game.random_spot()

@@ -458,10 +458,6 @@ test "another child becomes It when one goes home or won't run" {
   expect game.children.count(each => each.is_it() and each.id != ann) == 3
 }
 
-fn Playground.balls_in_play(self) -> Int {
-  @loose_balls.size + @children.count(each => each.ball is not none)
-}
-
 // Ann is four steps from a ball for the yard.
 fn ball_game() -> (Playground, Id) {
   var game = Playground.empty(1)
