@@ -4,19 +4,38 @@ part of playground
 const its = 3  // One couldn't cover so much ground.
 const longest_turn_as_it = 90 * minute / 60
 
+spec fn Playground.it_count(self) -> Int { @children.count(each => each.is_it()) }
+
+spec fn Playground.computer_count(self) -> Int { @children.count(each => each.mind != :player) }
+
+// Three children are It, and there are two dozen computer-run ones to take over.
+spec fn Playground.is_going(self) -> Bool { @it_count() == 3 and @computer_count() == 24 }
+
 // Only a computer-run child is made It without a tag.
 fn Playground.fill_vacancies(edit self) {
+  claim @computer_count() == (old self).computer_count()
+  claim if @computer_count() >= 3 { @it_count() == max((old self).it_count(), 3) }
+
   while @children.count(each => each.is_it()) < its {
+    invariant @computer_count() == (old self).computer_count()
+    invariant (old self).it_count() <= @it_count() <= max((old self).it_count(), 3)
+
+    proof some_child_can_take_over(@children)
     candidates = @children.filter(each => each.mind != :player and not each.is_it())
     at = @position_of(@rng.choice(candidates.map(each => each.id)) else return)
     @children[at].become_it(@now)
+    spec chosen = @children
     for id in @ids_in_earshot(@children[at].spot) {
+      invariant identical(@children, chosen)
+
       @tell(id, "{@children[at].name} takes a turn as It.")
     }
   }
 }
 
 fn Playground.relieve_tired_its(edit self) {
+  claim if (old self).is_going() { @is_going() }
+
   for at in 0..@children.size {
     if @children[at].it_since is some(since) and @now - since >= longest_turn_as_it {
       @children[at].it_since = none
@@ -25,4 +44,10 @@ fn Playground.relieve_tired_its(edit self) {
   }
 
   @fill_vacancies()
+}
+
+proof fn some_child_can_take_over(children: [Child]) {
+  claim if children.count(each => each.is_it()) < children.count(each => each.mind != :player) {
+    any each in children { each.mind != :player and not each.is_it() }
+  }
 }

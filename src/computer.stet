@@ -18,6 +18,8 @@ fn Playground.add_computer_child(edit self, spot: Spot) {
 
 // Newcomers have heard nothing, so there's always somebody to tell, and old rules can die out.
 fn Playground.call_a_child_home(edit self) {
+  claim if (old self).is_going() { @is_going() }
+
   due = @children.first_where(each => each.mind is :computer(home_time) and home_time <= @now)?.id
   @leave(due else return)
   @add_computer_child(Place.gate.middle())

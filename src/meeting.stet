@@ -52,9 +52,13 @@ fn Playground.find_defender(self, challenger: Child) -> Int? {
 }
 
 fn Playground.hold_meetings(edit self) {
+  claim if (old self).is_going() { @is_going() }
+
   now = @now
   @meetings.retain(each => now - each.tick < ticks_between_meetings)
   for at in 0..@children.size {
+    invariant if (old self).is_going() { @is_going() }
+
     if @find_defender(@children[at]) is some(other) { @meet(at, other) }
   }
 }
@@ -96,6 +100,8 @@ spec fn Playground.has_told(self, reader: Child, line: Text, since: Int) -> Bool
 fn Playground.meet(edit self, at: Int, other: Int) {
   proved require 0 <= at < @children.size and 0 <= other < @children.size
   proved require @are_due_to_meet(@children[at], @children[other])
+
+  claim @it_count() == (old self).it_count() and @computer_count() == (old self).computer_count()
 
   // One verdict follows from the rules that both knew, is what happens, and is what both are told.
   spec book = (old self).book.value

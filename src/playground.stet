@@ -59,6 +59,12 @@ pub type Playground {
   // No ball is ever lost, and none appears from nowhere.
   claim every method except [throw_in_ball] { @balls_in_play() == (old self).balls_in_play() }
 
+  // The game never stops. `leave` has a claim of its own, since it also sees computer-run children
+  // out.
+  claim every pub method except [leave] {
+    if (old self).is_going() { @is_going() }
+  }
+
   // What a player has been told waits until it's taken to be sent.
   claim every method except [take_notices] { (old @notices).is_prefix_of(@notices) }
 
@@ -68,15 +74,24 @@ fn Playground.empty(seed: Int) -> Playground {
 
 // A playground with a game already going. The same seed and commands give the same game.
 pub fn Playground.new(seed: Int) -> Playground {
-  claim result.balls_in_play() == 8
+  claim result.is_going() and result.balls_in_play() == 8
 
   var game = Playground.empty(seed)
-  for _ in 0..computer_children {
+  for added in 0..computer_children {
+    invariant game.it_count() == 0 and game.computer_count() == added and game.balls_in_play() == 0
+
     spot = game.random_spot()
     game.add_computer_child(spot)
   }
 
-  for _ in 0..ball_count { game.throw_in_ball() }
+  for thrown in 0..ball_count {
+    invariant game.it_count() == 0
+      and game.computer_count() == 24
+      and game.balls_in_play() == thrown
+
+    game.throw_in_ball()
+  }
+
   game.fill_vacancies()
   game
 }
@@ -114,6 +129,13 @@ pub fn Playground.join(edit self, name: Str) -> Id? {
 }
 
 pub fn Playground.leave(edit self, id: Id) {
+  claim if (old self).is_going() { @it_count() == 3 }
+  claim every leaver in old @children {
+    if leaver.id == id {
+      @computer_count() == (old self).computer_count() - Int(leaver.mind != :player)
+    }
+  }
+
   _ = @drop_ball(id)
   _ = @children.remove(@position_of(id))
   @drop_forgotten_rules()
