@@ -67,6 +67,39 @@ test "the game goes on while a player says nothing" {
   })
 }
 
+test "a line may have 512 bytes, and no more" {
+  with_server(() => {
+    join("ann")
+    expect send("ann", "{"x".repeat(512)}\n").contains("That isn't a command.")
+    expect send("ann", "{"x".repeat(513)}\n").ends_with("That line is too long. Bye!\n")
+  })
+}
+
+test "silence is allowed for a minute before a name, and for half an hour after" {
+  set_time_limit(120s)
+  (opening, allowed) = each(("", 1m), ("ann\n", 30m))
+  with_server(() => {
+    _ = send("ann", opening)
+    wait(allowed - 2s)
+    expect not send("ann", "").contains("called home")
+    wait(4s)
+    expect send("ann", "")
+      .ends_with("You've been quiet for so long that you're called home. Bye!\n")
+  })
+}
+
+test "a player who stops reading is dropped, and holds nobody up" {
+  with_server(() => {
+    for name in ["ann", "bob"] { join(name) }
+    _ = write_bytes("ann", "map\n".repeat(100), 0s)
+    expect send("bob", "go south\n").contains("You head south.")
+    wait(2s)
+    expect send("bob", "who\n").contains("Ann")
+    wait(2m)
+    expect not send("bob", "who\n").contains("  Ann (")
+  })
+}
+
 test "players who shout the same rule at once make just one rule" {
   with_server(() => {
     names = ["ann", "bob", "cat"]
