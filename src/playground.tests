@@ -236,6 +236,13 @@ test "a meeting teaches nothing, to the two who meet or to onlookers" {
   expect game.children.map(one => one.heard.value.keys()) == before
 }
 
+test "a computer-run child stays for at least three minutes" {
+  var game = Playground(each(1..=3))
+  first = game.children.map(each => each.id)
+  game.wait(3 * minute - 1)
+  expect game.children.map(each => each.id) == first
+}
+
 test "children who go home are replaced, even if players have taken every other name" {
   var game = Playground(1)
   for name in computer_names.words() { _ = game.join(name) }
@@ -488,6 +495,26 @@ test "a ball changes hands unless a rule that both know says otherwise" {
   expect game.child(ann).score == 5 and game.child(bob).ball is none
 }
 
+test "an onlooker sees a ball change hands, and isn't told why" {
+  var (game, _, _) = face_off([("both", "nobody keeps the ball")])
+  game.children[0].it_since = none
+  game.children[1].ball = Ball { goal: :yard }
+  cat = game.put("Cat", Spot { x: 20, y: 7 })
+  game.wait(1)
+  expect game.read(cat) == "Ann takes Bob's ball."
+}
+
+test "a child who can't move can't pick up a ball" {
+  var (game, ann) = ball_game()
+  game.children[0].spot = game.loose_balls[0].spot
+  game.children[0].become_it(0)
+  _ = game.say(ann, "fetch")
+  game.wait(5)
+  expect game.child(ann).ball is none
+  game.wait(1)
+  expect game.child(ann).ball is not none
+}
+
 test "a child who loses a ball can't move for two seconds" {
   var (game, _, bob) = face_off([])
   game.children[0].it_since = none
@@ -610,6 +637,30 @@ test "left alone, the children make up rules that a player could have shouted, a
   for made in game.book.rules { expect grammar.parse(made.wording) == made.utterance() }
 }
 
+test "only a computer-run child who comes off worse makes up a rule, and it's one to suit them" {
+  var game = Playground.empty(1)
+  (it_mind, runner_mind) =
+    (each(Mind.player, Mind.computer(minute)), each(Mind.player, Mind.computer(minute)))
+  chaser = game.admit("Ann", it_mind, Spot { x: 0, y: 0 })
+  runner = game.admit("Bob", runner_mind, Spot { x: 1, y: 0 })
+  for _ in 0..500 {
+    if not game.book.rules.is_empty() { break }
+    game.children[0].it_since = 0
+    game.children[1].it_since = none
+    game.meet(0, 1)
+  }
+
+  has_protested = runner_mind != :player
+  expect game.child(chaser).breath == 100 and (game.child(runner).breath < 100) == has_protested
+  ruling = encounter.expected_by(
+    game.book.value,
+    game.child(runner),
+    :is_safe,
+    game.child(runner).situation(),
+  )
+  expect ruling.answer() == has_protested
+}
+
 test "a rule scores for its author once at each place where it makes a difference to others" {
   var (game, ann, bob) = face_off([("both", "anyone is safe"), ("both", "anyone can tag")])
   (author, idle_author) = (game.children[2].id, game.children[3].id)
@@ -631,6 +682,19 @@ test "a rule scores nothing in its author's own meeting, and outlives its author
   _ = game.say(bob, "shout anyone is safe")
   game.wait(30)
   expect game.read(bob).contains("cannot tag") and game.children.all(each => each.score == 0)
+}
+
+test "a rule scores nothing when its author is the challenger" {
+  var (game, ann, bob) = face_off([])
+  _ = game.say(ann, "shout anyone is safe")
+  game.wait(1)
+  expect game.read(bob).contains("you're safe") and game.child(ann).score == 0
+}
+
+test "a rule that keeps the usual outcome scores if it had to beat another" {
+  var (game, _, _) = face_off([("both", "anyone is safe"), ("both", "nobody is safe")])
+  game.wait(1)
+  expect game.children.map(each => each.score) == [0, 0, 0, 3]
 }
 
 test "a full breath is enough for any rule without padding" {
