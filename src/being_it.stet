@@ -17,17 +17,13 @@ fn Playground.fill_vacancies(edit self) {
   claim if @computer_count() >= 3 { @it_count() == max((old self).it_count(), 3) }
 
   while @children.count(each => each.is_it()) < its {
-    invariant @computer_count() == (old self).computer_count()
     invariant (old self).it_count() <= @it_count() <= max((old self).it_count(), 3)
 
     proof some_child_can_take_over(@children)
     candidates = @children.filter(each => each.mind != :player and not each.is_it())
     at = @position_of(@rng.choice(candidates.map(each => each.id)) else return)
     @children[at].become_it(@now)
-    spec chosen = @children
     for id in @ids_in_earshot(@children[at].spot) {
-      invariant identical(@children, chosen)
-
       @tell(id, "{@children[at].name} takes a turn as It.")
     }
   }

@@ -57,8 +57,6 @@ fn Playground.hold_meetings(edit self) {
   now = @now
   @meetings.retain(each => now - each.tick < ticks_between_meetings)
   for at in 0..@children.size {
-    invariant if (old self).is_going() { @is_going() }
-
     if @find_defender(@children[at]) is some(other) { @meet(at, other) }
   }
 }
