@@ -88,8 +88,9 @@ fn Playground.spread(edit self, at: Int, said: Utterance) -> Shout fails TooLitt
     result.rule.utterance() == said and @book.rules == (old self).book.rules + [result.rule]
   }
 
-  // Those in earshot adopt the rule. Nobody learns anything else, or forgets anything.
   claim @stands_as(old self)
+
+  // Those in earshot adopt the rule. Nobody learns anything else, or forgets anything.
   claim if succeeds {
     every i in 0..@children.size {
       every number: Number {
@@ -122,6 +123,13 @@ fn Playground.spread(edit self, at: Int, said: Utterance) -> Shout fails TooLitt
 
 // Those who knew the rule already aren't told, or repeats would drown out everything else.
 pub fn Playground.shout(edit self, id: Id, said: Utterance) -> Shout fails TooLittleBreath {
+  // It's this child who shouts, once, and in these words.
+  claim before Playground.spread(game, at, words) {
+    0 <= at < game.children.size and game.children[at].id == id and words == said
+  }
+
+  claim Playground.spread.calls.size == 1
+
   shout = @spread(@position_of(id), said)
   line =
     "{@child(id).name} {if shout.is_new { "shouts" } else { "repeats" }} {shout.rule.quoted()}."
