@@ -130,6 +130,7 @@ fn Playground.meet(edit self, at: Int, other: Int) {
   @meetings.push(Meeting { a: challenger.id, b: defender.id, tick: @now })
   @announce(verdict, challenger, defender)
 
+  // The claim holds here, and scoring and protesting leave it so.
   spec announced = self
   prove encounter.settles(verdict, book, a, b)
   prove @shows_outcome(verdict.outcome, old self, at, other)

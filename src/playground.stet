@@ -153,10 +153,15 @@ pub fn Playground.tick(edit self) {
     invariant @forgets_nothing_of(old self)
 
     if @children[at].mind is :computer(_) { @think(at) }
+
+    // Going a step at a time keeps the invariant's proof short.
+    prove @forgets_nothing_of(old self)
+    spec thought = self
     @move(at)
     @pick_up_ball(at)
     @deliver_ball(at)
     @children[at].breathe()
+    prove @forgets_nothing_of(thought)
   }
 
   @hold_meetings()
