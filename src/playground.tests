@@ -465,6 +465,14 @@ test "another child becomes It when one goes home or won't run" {
   expect game.children.count(each => each.is_it() and each.id != ann) == 3
 }
 
+test "a computer-run child whose turn as It is over isn't picked to take over from themselves" {
+  var game = Playground(each(1..=10))
+  first = game.children.filter(one => one.is_it()).map(one => one.id)
+  for id in first { game.children[game.position_of(id)].stuck_until = 2 * minute }
+  game.wait(180)
+  expect first.all(id => not game.child(id).is_it())
+}
+
 // Ann is four steps from a ball for the yard.
 fn ball_game() -> (Playground, Id) {
   var game = Playground.empty(1)
