@@ -32,6 +32,13 @@ fn Playground.fill_vacancies(edit self) {
 fn Playground.relieve_tired_its(edit self) {
   claim if (old self).is_going() { @is_going() }
 
+  // A turn as It ends after 90 seconds, and no sooner.
+  claim @children.size == old @children.size and every i in 0..@children.size {
+    if (old self).is_going() and (old @children)[i].it_since is some(since) {
+      if @now - since < 180 { @children[i].it_since == since } else { not @children[i].is_it() }
+    }
+  }
+
   for at in 0..@children.size {
     if @children[at].it_since is some(since) and @now - since >= longest_turn_as_it {
       @children[at].it_since = none
