@@ -11,13 +11,20 @@ spec fn Playground.computer_count(self) -> Int { @children.count(each => each.mi
 // Three children are It, and there are two dozen computer-run ones to take over.
 spec fn Playground.is_going(self) -> Bool { @it_count() == 3 and @computer_count() == 24 }
 
-// Only a computer-run child is made It without a tag.
-fn Playground.fill_vacancies(edit self) {
+// `retiring` is how many Its are about to stop, and need replacing too.
+fn Playground.fill_vacancies(edit self, retiring: Size = 0) {
   claim @computer_count() == (old self).computer_count()
-  claim if @computer_count() >= 3 { @it_count() == max((old self).it_count(), 3) }
+  claim if @computer_count() >= 3 + retiring {
+    @it_count() == max((old self).it_count(), 3 + retiring)
+  }
 
-  while @children.count(each => each.is_it()) < its {
-    invariant (old self).it_count() <= @it_count() <= max((old self).it_count(), 3)
+  // Only a computer-run child is made It without a tag, and no turn starts over.
+  claim @children.size == old @children.size and every i, was in old @children {
+    if was.mind == :player or was.is_it() { @children[i].it_since == was.it_since }
+  }
+
+  while @children.count(each => each.is_it()) < its + retiring {
+    invariant (old self).it_count() <= @it_count() <= max((old self).it_count(), 3 + retiring)
 
     proof some_child_can_take_over(@children)
     candidates = @children.filter(each => each.mind != :player and not each.is_it())
@@ -27,6 +34,10 @@ fn Playground.fill_vacancies(edit self) {
       @tell(id, "{@children[at].name} takes a turn as It.")
     }
   }
+}
+
+fn is_tired(one: Child, now: Int) -> Bool {
+  one.it_since is some(since) and now - since >= longest_turn_as_it
 }
 
 fn Playground.relieve_tired_its(edit self) {
@@ -39,14 +50,25 @@ fn Playground.relieve_tired_its(edit self) {
     }
   }
 
+  // Replacements are picked first, so that a tired child can't be one of them.
+  now = @now
+  retiring = @children.count(each => is_tired(each, now))
+  prove retiring <= @it_count()
+  @fill_vacancies(retiring)
+  prove @children.count(each => is_tired(each, now)) == retiring
+  spec filled = self
   for at in 0..@children.size {
-    if @children[at].it_since is some(since) and @now - since >= longest_turn_as_it {
+    invariant @it_count()
+      == filled.it_count() - filled.children[..at].count(each => is_tired(each, now))
+    invariant every i, was in filled.children {
+      @children[i].it_since == if i < at and is_tired(was, now) { none } else { was.it_since }
+    }
+
+    if is_tired(@children[at], now) {
       @children[at].it_since = none
       @tell(@children[at].id, "You've been It long enough, and somebody else takes a turn.")
     }
   }
-
-  @fill_vacancies()
 }
 
 proof fn some_child_can_take_over(children: [Child]) {
