@@ -35,6 +35,11 @@ test "a child runs a step a tick until the fence stops them" {
   expect game.read(ann) == "You stop at the fence."
 }
 
+test "a diagonal can be said in two words" {
+  var game = Playground.empty(1)
+  expect game.say(game.put("Ann", Place.yard.middle()), "go north west") == "You head northwest."
+}
+
 test "a child finds the way to a place" {
   var game = Playground.empty(1)
   ann = game.put("Ann", Place.yard.middle())
