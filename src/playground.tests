@@ -40,6 +40,17 @@ test "a diagonal can be said in two words" {
   expect game.say(game.put("Ann", Place.yard.middle()), "go north west") == "You head northwest."
 }
 
+test "a player who names two directions goes both ways at once, or stays put" {
+  (a, b) = (each(Direction.all), each(Direction.all))
+  var game = Playground.empty(1)
+  ann = game.put("Ann", Spot { x: 10, y: 10 })
+  reply = game.say(ann, each("go {a.name} {b.name}", "go to the {a.short} {b.short}"))
+  game.wait(1)
+  moved = (game.child(ann).spot.x - 10, game.child(ann).spot.y - 10)
+  both = ((a.dx + b.dx).sign(), (a.dy + b.dy).sign())
+  expect moved == if reply.starts_with("You head") { both } else { (0, 0) }
+}
+
 test "a child finds the way to a place" {
   var game = Playground.empty(1)
   ann = game.put("Ann", Place.yard.middle())
