@@ -30,6 +30,8 @@
 ## Other rules
 - A name is 2 to 12 letters, in any case, and can't be one that a child on the playground has.
 - A player starts at the gate with no rules and no score, and loses both on leaving.
+- `go` reads only its last word, as in `go to the castle`, or its last two if both are directions,
+  as in `go north west`.
 - `nobody` reverses a rule's effect. `anybody`, `everyone`, `everybody`, `who is`, `when`, `while`,
   `can't` and `isn't` are understood too. A rule's wording is kept in lower case, without punctuation.
 - A repeat costs as much breath as the rule's first shout did, whatever words it's put in. Those who

@@ -17,8 +17,9 @@ pub fn run(edit game: Playground, id: Id, line: Str) {
     ["who"] => views.scores(game)
     ["rules"] => views.rules(game, game.child(id), 1)
     ["rules", word] if word.to_int() is some(page) => views.rules(game, game.child(id), page)
+    ["go", .., a, b] if is_direction(a) and is_direction(b) => go(edit game, id, "{a}{b}")
     ["go", .., way] => go(edit game, id, way)
-    [word] if parse_direction(word) is not none => go(edit game, id, word)
+    [word] if is_direction(word) => go(edit game, id, word)
     ["chase", name] => chase(edit game, id, name)
     ["chase"] => chase_nearest(edit game, id)
     ["flee"] if game.child(id).is_it() => "You're It! Say `chase` to run after somebody."
@@ -52,6 +53,8 @@ pub fn run(edit game: Playground, id: Id, line: Str) {
 fn parse_direction(word: Str) -> Direction? {
   Direction.all.first_where(each => word == each.name or word == each.short)
 }
+
+fn is_direction(word: Str) -> Bool { parse_direction(word) is not none }
 
 fn go(edit game: Playground, id: Id, word: Str) -> Text {
   if parse_direction(word) is some(direction) {
