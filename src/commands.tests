@@ -100,12 +100,14 @@ fn Game.check(edit self) {
   expect children.count(each => each.is_it()) == 3
   expect @ground.loose_balls.size + children.count(each => each.ball is not none) == 8
 
+  var shown = Set<(Id, Int)>()
   for notice in @ground.take_notices() {
     reader = @ground.child(notice.to)
     expect reader.mind == :player
     expect notice.line.bytes.all(byte => byte is '\n' | ' '..='~')
     for (number, wording) in quotations(notice.line) {
       expect reader.knows(number)
+      shown.add((reader.id, number))
       expect @wordings.get_or_insert(number, wording) == wording
     }
   }
@@ -118,7 +120,11 @@ fn Game.check(edit self) {
     for number in one.heard.value { expect @ground.book.rules.any(each => each.number == number) }
     was = @as_earlier(one)
     expect one.heard.value.has_all(was.heard.value)
-    for number in one.heard.value { expect was.knows(number) or @could_have_heard(one, number) }
+    for number in one.heard.value {
+      if was.knows(number) { continue }
+      expect @could_have_heard(one, number)
+      expect one.mind != :player or shown.has((one.id, number))
+    }
   }
 
   @earlier = children

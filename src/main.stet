@@ -11,8 +11,9 @@ import ./playground { Playground }
 import ./state { Shared }
 import ./talk
 
-// Nothing in the program teaches a child a rule but a shout.
+// Nothing in the program teaches a child a rule but a shout, which shows it to those who learn it.
 claim never uses Child.hear except [Playground.spread]
+claim never uses Playground.spread except [Playground.shout]
 
 data Options is cli.Cli {
   listen: net.Address,  // where players connect

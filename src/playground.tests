@@ -230,6 +230,15 @@ test "a computer-run child passes on the rule that they know, and no other" {
   expect not game.child(mo).knows(1) and game.child(mo).breath == 70
 }
 
+test "a player is shown a rule that a computer-run child makes up in earshot" {
+  var game = Playground.empty(1)
+  mo = game.admit("Mo", :computer(minute), Spot { x: 0, y: 0 })
+  ann = game.put("Ann", Spot { x: 7, y: 0 })
+  lost = Ruling { question: :is_safe, winner: none, loser: none }
+  while game.book.rules.is_empty() { game.protest(mo, lost, game.child(mo).situation()) }
+  expect game.read(ann) == "Mo shouts rule 1, \"{game.book.rules[0].wording}\"."
+}
+
 test "a newcomer has heard nothing" {
   var game = Playground.empty(1)
   _ = game.say(game.put("Ann", Place.gate.middle()), "shout anyone is safe")

@@ -102,6 +102,14 @@ fn Playground.spread(edit self, at: Int, said: Utterance) -> Shout fails TooLitt
     }
   }
 
+  claim if succeeds {
+    every i, one in @children {
+      if one.knows(result.rule.number) and not (old @children)[i].knows(result.rule.number) {
+        result.learners.has(one.id)
+      }
+    }
+  }
+
   Child { id, mind, spot, breath, .. } = @children[at]
   needed = breath_needed(@book.equivalent_of(said.terms)?.terms else said.terms)
   if breath < needed { fail TooLittleBreath { needed, left: breath } }
@@ -121,6 +129,13 @@ fn Playground.spread(edit self, at: Int, said: Utterance) -> Shout fails TooLitt
   Shout { rule: shouted, is_new: shouted.number == newest, listeners, learners }
 }
 
+// If the child is a player, a notice after the first `since` gives them the rule's words.
+spec fn Playground.has_shown(self, reader: Child, shown: Rule, since: Int) -> Bool {
+  reader.mind != :player or any i in 0..@notices.size {
+    i >= since and @notices[i].to == reader.id and @notices[i].line.contains(shown.quoted())
+  }
+}
+
 // Those who knew the rule already aren't told, or repeats would drown out everything else.
 pub fn Playground.shout(edit self, id: Id, said: Utterance) -> Shout fails TooLittleBreath {
   // It's this child who shouts, once, and in these words.
@@ -130,10 +145,29 @@ pub fn Playground.shout(edit self, id: Id, said: Utterance) -> Shout fails TooLi
 
   claim Playground.spread.calls.size == 1
 
+  // No player comes to be bound by a rule without being shown it.
+  claim if succeeds {
+    every i, one in @children {
+      if one.id != id
+          and one.knows(result.rule.number)
+          and not (old @children)[i].knows(result.rule.number) {
+        @has_shown(one, result.rule, old @notices.size)
+      }
+    }
+  }
+
   shout = @spread(@position_of(id), said)
   line =
     "{@child(id).name} {if shout.is_new { "shouts" } else { "repeats" }} {shout.rule.quoted()}."
-  for learner in shout.learners {
+  prove line.contains(shout.rule.quoted())
+  for done, learner in shout.learners {
+    invariant (old @notices).is_prefix_of(@notices)
+    invariant every one in @children {
+      if one.id != id and shout.learners[..done].has(one.id) {
+        @has_told(one, line, old @notices.size)
+      }
+    }
+
     if learner != id { @tell(learner, line) }
   }
 
