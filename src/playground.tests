@@ -357,6 +357,24 @@ test "a meeting needs something at stake, and a challenger who is free to move" 
   expect game.read(ann) == "" and game.read(bob) == ""
 }
 
+test "in a crowd, each It meets one child a tick, and the same one only every six seconds" {
+  var game = Playground.empty(1)
+  spot = Place.yard.middle()
+  runners = ["Ann", "Bob", "Cat", "Dan"][..each(1..=4)].map(name => game.put(name, spot))
+  chasers = ["Xan", "Yara", "Zed"][..each(1..=3)].map(name => game.put(name, spot))
+  for id in chasers { game.children[game.position_of(id)].it_since = 0 }
+  _ = game.say(runners[0], "shout anyone is safe")
+  for (ticks, meetings) in [(runners.size, 1), (12 - runners.size, 0), (runners.size, 1)] {
+    game.wait(ticks)
+    for runner in runners {
+      lines = game.read(runner)
+      for id in chasers {
+        expect lines.count("{game.child(id).name} catches you") == meetings
+      }
+    }
+  }
+}
+
 test "in a crowd, It tags the child that it was chasing" {
   var (game, ann, bob) = face_off([])
   cat = game.put("Cat", Spot { x: 13, y: 7 })
