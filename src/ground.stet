@@ -94,3 +94,21 @@ test "stepping toward a spot gets there by a shortest way" (start: Spot, goal: S
 test "places don't overlap" (spot: Spot) {
   expect Place.all.count(place => place.covers(spot)) <= 1
 }
+
+test "each place has its surface, and the ground between is tarmac" {
+  for (place, surface) in [
+    (Place.meadow, Surface.grass),
+    (Place.lawn, Surface.grass),
+    (Place.orchard, Surface.grass),
+    (Place.sandpit, Surface.sand),
+    (Place.dunes, Surface.sand),
+    (Place.slide, Surface.climbing_frame),
+    (Place.castle, Surface.climbing_frame),
+    (Place.yard, Surface.tarmac),
+    (Place.gate, Surface.tarmac),
+  ] {
+    expect place.middle().surface() == surface
+  }
+
+  expect Spot { x: 30, y: 14 }.surface() == :tarmac
+}

@@ -110,6 +110,17 @@ test "a repeat carries a rule on as it was, however it's put" {
   expect game.read(ann) == ""
 }
 
+test "repeat passes on the rule with that number, if the player has heard it, and no other" {
+  var (game, ann, _) =
+    face_off([("ann", "anyone is safe"), ("bob", "nobody is safe"), ("ann", "anyone can tag")])
+  cat = game.put("Cat", game.child(ann).spot)
+  asked = each(0..=4)
+  _ = game.say(ann, "repeat {asked}")
+  for number in 1..=3 {
+    expect game.child(cat).knows(number) == (number == asked and number != 2)
+  }
+}
+
 test "other conditions for the same children make a rule no newer, no stronger and no cheaper" {
   (short, long) = ("anyone standing still is safe", "anyone is safe unless running or hopping")
   (first, again, breath) = each((short, long, 60), (long, short, 50))
@@ -414,6 +425,20 @@ test "a rule that one hasn't heard doesn't count, and isn't given away" {
   expect game.read(untold).ends_with("\n  No rule that you both know applies.")
 }
 
+test "a rule that one hasn't heard is mentioned only if it would have changed the outcome" {
+  (text, would_matter) = each(
+    ("anyone standing still is safe", true),
+    ("anyone running is safe", false),
+    ("anyone running cannot tag", true),
+    ("anyone standing still cannot tag", false),
+    ("nobody standing still is safe", false),
+  )
+  knower = each("ann", "bob")
+  var (game, ann, bob) = face_off([(knower, text)])
+  game.wait(1)
+  expect game.read(if knower == "ann" { ann } else { bob }).contains("hasn't heard") == would_matter
+}
+
 test "a conflict is explained by the number of conditions, and then by age" {
   (newer, explanation) = each(
     (
@@ -657,6 +682,28 @@ test "rules lists just what the player has heard, strongest first" {
     """
   page = each("0", "2", "-1", "9223372036854775807")
   expect game.say(ann, "rules {page}").ends_with("You've heard 1 page of rules.")
+}
+
+test "the pages of rules list each one once" {
+  var game = Playground.empty(1)
+  ann = game.put("Ann", Place.gate.middle())
+  for fact in Fact.all {
+    for effect in ["is safe", "is not safe", "can tag", "cannot tag"] {
+      crier = game.put("Crier", Place.gate.middle())
+      _ = game.say(crier, "shout anyone {fact.words} {effect}")
+      game.leave(crier)
+    }
+  }
+
+  _ = game.read(ann)
+  var listed = List<Int>()
+  for page in 1..=3 {
+    listed += game.say(ann, "rules {page}")
+      .lines()
+      .filter_map(line => line.trim().cut('.').0.to_int())
+  }
+
+  expect listed == List.filled_by(36, i => 36 - i)
 }
 
 test "a computer-run child does what it takes to be safe, by the rules that they've heard" {
