@@ -6,10 +6,16 @@
   wording and keeps its age. Otherwise anyone could make a rule newer by rewording it, and two
   children could know the same rule and not share it. Two rules are the same if they say the same
   thing about exactly the same children, as "anyone standing still is safe" and "anyone is safe
-  unless running or hopping" do.
+  unless running or hopping" do. The price is that the last to shout can lose: if a far-off child
+  once shouted "anyone is safe" to nobody, shouting it now doesn't beat a later "nobody is safe".
+  The alternative is that a shout is a repeat only if the shouter had heard the rule.
+- **Should a player arrive with full breath?** Taken as yes, so that they can shout at once. But
+  then reconnecting makes shouts free. One client can shout all 4,410 possible rules in seconds, and
+  while anybody who heard them stays, nobody can make a new one. Arriving with no breath would slow
+  that down, and the alternative above would leave new rules open to those who hadn't heard them.
 - **What does `unless` do?** It counts as a condition, and where it's met the rule says nothing. So
   "anyone on the grass is safe unless holding a ball" has two conditions, and doesn't say that a
-  child with a ball is unsafe.
+  child with a ball is unsafe. Nor does "nobody is safe unless on the grass" make the grass safe.
 - **Can a rule be padded to give it more conditions?** Taken as no. A shout is refused if one of its
   conditions adds nothing, as in "on the grass unless on the sand", or if it could never apply.
 - **Does a long way of putting a rule make it stronger?** Taken as yes, if it's shouted first.
@@ -17,6 +23,10 @@
   counts as two, though "standing still" says it in one. Whichever comes first fixes the count.
 - **When do rules conflict?** When both apply to the child in question and say opposite things, such
   as "is safe" and "is not safe".
+- **May a connection hold a seat without playing?** Taken as yes. One that sends a blank line every
+  minute never has to give a name, and 100 of them fill the server. The alternative is a deadline.
+- **What if a bug makes a tick panic?** It's logged, undone and tried again, so the game may stand
+  still until a player changes something. The alternative is to stop the server.
 
 ## Rules that must always hold
 1. Nobody is bound by a rule they haven't heard. A meeting is settled only by rules that both
@@ -47,11 +57,11 @@
 - Three children are It. It runs a third faster, and keeps any ball but can't score with it.
 - A new It can't move for 3 seconds, and the tagger starts to flee. A child who loses a ball can't
   move for 2 seconds.
-- When It leaves, or has been It for 90 seconds, a computer-run child takes over.
+- When It leaves, or has been It for 90 seconds, a different, computer-run child takes over.
 - There are eight balls. Only a child who is fetching picks one up. One that scores is thrown in
   again somewhere else, and one whose holder leaves stays where it was.
 - A rule scores only if it overturned the usual outcome or beat another rule, and only while its
-  author is playing.
+  author is playing. A meeting between places counts for the nearest one.
 - A computer-run child goes home after 3 to 15 minutes, and a newcomer who has heard nothing comes in.
 - The server holds 100 connections. It drops one that sends a line over 512 bytes, falls 64 KB behind,
   or is silent for 30 minutes (one minute, before giving a name).
