@@ -195,6 +195,25 @@ test "a child without the breath can't shout until they've got it back, and is s
   expect game.say(ann, "shout anyone is safe").starts_with("You shout rule 2")
 }
 
+test "a player who keeps leaving and coming back never has the breath to shout" {
+  var game = Playground.empty(1)
+  ann = game.put("Ann", Place.gate.middle())
+  effects = ["is safe", "is not safe", "can tag", "cannot tag"]
+  rules = ["", "not "].flat_map(turn => Fact.all.flat_map(fact => {
+    effects.map(effect => "anyone {turn}{fact.words} {effect}")
+  }))
+
+  for visit, text in rules[..50] {
+    bob = game.join("Bob") else panic("the name is free")
+    game.wait(visit % 3)
+    expect game.say(bob, "shout {text}")
+      .starts_with("That takes 40 breath, and you have {3 * (visit % 3)}.")
+    game.leave(bob)
+  }
+
+  expect game.read(ann) == "" and game.book.next_number == 1
+}
+
 test "a child is out of breath under 30, for the rules and for their speed" {
   (breath, is_out) = each((29, true), (30, false))
   var game = Playground.empty(1)
