@@ -115,6 +115,8 @@ pub fn Child.spend_breath(edit self, amount: Size) {
 }
 
 pub fn Child.breathe(edit self) {
+  claim @breath == min(old @breath + if @is_moving or @is_hopping { 1 } else { 3 }, 100)
+
   @breath = min(@breath + if @gait() == :still { 3 } else { 1 }, full_breath)
 }
 

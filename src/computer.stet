@@ -25,7 +25,18 @@ fn Playground.call_a_child_home(edit self) {
   @add_computer_child(Place.gate.middle())
 }
 
+// The same children are there, in the same order, and none has gained any breath.
+spec fn Playground.is_no_fresher_than(self, earlier: Playground) -> Bool {
+  @children.size == earlier.children.size and every i, was in earlier.children {
+    @children[i].id == was.id
+      and @children[i].mind == was.mind
+      and @children[i].breath <= was.breath
+  }
+}
+
 fn Playground.think(edit self, at: Int) {
+  claim @is_no_fresher_than(old self)
+
   @children[at].is_hopping = false
   if @children[at].is_it() {
     @hunt(at)
@@ -62,6 +73,8 @@ fn Playground.gait_for(self, me: Child, question: Question, surface: Surface) ->
 }
 
 fn Playground.seek_safety(edit self, at: Int) {
+  claim @is_no_fresher_than(old self)
+
   me = copy @children[at]
   match @gait_for(me, :is_safe, me.spot.surface()) {
     some(:still) => @children[at].order = :stay
@@ -102,6 +115,8 @@ fn Playground.hunt(edit self, at: Int) {
 }
 
 fn Playground.play(edit self, at: Int) {
+  claim @is_no_fresher_than(old self)
+
   me = copy @children[at]
   if me.ball is not none and @quarries(me).any(each => each.spot.steps_to(me.spot) <= 3) {
     @children[at].is_hopping = @gait_for(me, :keeps_ball, me.spot.surface()) == :hopping
@@ -136,6 +151,7 @@ fn Playground.wander(edit self, at: Int) {
 // likeliest, but any has a chance, or an older one would stop short of the far corners.
 fn Playground.pass_on_a_rule(edit self, at: Int) {
   claim @has_only_retold(old self, (old @children)[at])
+  claim @is_no_fresher_than(old self)
 
   teller = @children[at]
   nearby = @children.filter(each => is_in_earshot(each.spot, teller.spot))

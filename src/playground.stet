@@ -56,6 +56,9 @@ pub type Playground {
   ] { @knows_no_more_than(old self) }
   claim every method { @forgets_nothing_of(old self) }
 
+  // A player gets breath only as time passes. `tick` says how much.
+  claim every method except [tick] { @has_breath_within(old self, 0) }
+
   // No ball is ever lost, and none appears from nowhere.
   claim every method except [throw_in_ball] { @balls_in_play() == (old self).balls_in_play() }
 
@@ -67,6 +70,15 @@ pub type Playground {
 
   // What a player has been told waits until it's taken to be sent.
   claim every method except [take_notices] { (old @notices).is_prefix_of(@notices) }
+
+// No player has gained more than `gain` breath. A newcomer counts as having had none.
+spec fn Playground.has_breath_within(self, earlier: Playground, gain: Int) -> Bool {
+  every one in @children {
+    one.mind != :player or one.breath <= gain or any before in earlier.children {
+      before.id == one.id and before.mind == :player and one.breath <= before.breath + gain
+    }
+  }
+}
 
 fn Playground.empty(seed: Int) -> Playground {
   Playground { book: Frozen.of(Rulebook()), rng: random.new(seed) }
@@ -146,11 +158,20 @@ pub fn Playground.tick(edit self) {
   // A computer-run child shouts only to pass on a rule that they know, or to make one up.
   claim never uses Playground.spread except [Playground.pass_on_a_rule, Playground.protest]
 
+  // Whatever a player does, they get no more breath than standing still would give them.
+  claim @has_breath_within(old self, 3)
+
   @now += 1
   @call_a_child_home()
   @relieve_tired_its()
+  spec start = self
   for at in 0..@children.size {
     invariant @forgets_nothing_of(old self)
+    invariant @children.size == start.children.size and every i, was in start.children {
+      @children[i].id == was.id
+        and @children[i].mind == was.mind
+        and @children[i].breath <= was.breath + if i < at { 3 } else { 0 }
+    }
 
     if @children[at].mind is :computer(_) { @think(at) }
 
