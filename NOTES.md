@@ -9,10 +9,6 @@
   unless running or hopping" do. The price is that the last to shout can lose: if a far-off child
   once shouted "anyone is safe" to nobody, shouting it now doesn't beat a later "nobody is safe".
   The alternative is that a shout is a repeat only if the shouter had heard the rule.
-- **Should a player arrive with full breath?** Taken as yes, so that they can shout at once. But
-  then reconnecting makes shouts free. One client can shout all 4,410 possible rules in seconds, and
-  while anybody who heard them stays, nobody can make a new one. Arriving with no breath would slow
-  that down, and the alternative above would leave new rules open to those who hadn't heard them.
 - **What does `unless` do?** It counts as a condition, and where it's met the rule says nothing. So
   "anyone on the grass is safe unless holding a ball" has two conditions, and doesn't say that a
   child with a ball is unsafe. Nor does "nobody is safe unless on the grass" make the grass safe.
@@ -36,6 +32,8 @@
 4. A shout costs breath, and is adopted by everyone in earshot and by nobody else.
 5. When I meet somebody, I'm told which rule prevailed, and it's the one that really did.
 6. The game never stops: somebody is always It, and no ball is ever lost, whoever leaves or stalls.
+7. Leaving and coming back never gives a player more breath than standing still for that time would
+   have.
 
 ## Other rules
 - A name is 2 to 12 letters, in any case, and can't be one that a child on the playground has.
@@ -46,7 +44,8 @@
   `can't` and `isn't` are understood too. A rule's wording is kept in lower case, without punctuation.
 - A repeat costs as much breath as the rule's first shout did, whatever words it's put in. Those who
   knew the rule aren't shown it again.
-- Breath comes back at 6 a second while standing still, and otherwise at 2.
+- Breath comes back at 6 a second while standing still, and otherwise at 2. A computer-run child
+  arrives with all 100.
 - Children never forget. A rule dies out when the last child who knows it leaves, and can then be
   shouted as a new one.
 - "Can tag" doesn't let a child tag who isn't It. A tag has to pass that question and then "is safe",

@@ -26,7 +26,7 @@ pub type Child {
   pub readonly mind: Mind,
   // Every command copies the playground, so what can grow large is Frozen.
   pub readonly heard: Frozen<Set<Number>>,
-  pub readonly breath: Breath = full_breath,
+  pub readonly breath: Breath,
   pub spot: Spot,
   pub order: Order = :stay,
   pub is_moving: Bool = false,
@@ -50,6 +50,8 @@ pub fn Child.new(id: Id, name: Str, mind: Mind, spot: Spot) -> Child {
     name,
     mind,
     heard: Frozen.of(Set<Number>()),
+    // A player could otherwise get their breath back by leaving and coming in again.
+    breath: if mind == :player { 0 } else { full_breath },
     conquests: Frozen.of(Set<(Number, Place)>()),
     spot,
   }

@@ -130,10 +130,12 @@ fn Game.check(edit self) {
   @earlier = children
 }
 
+// The three players start with all their breath.
 fn new_game(seed: Int) -> Game {
   var game = Game { ground: Playground(seed), seats: [none; 3] }
   game.earlier = game.ground.children
   for seat in 0..3 { game.play(:come_or_go(seat)) }
+  game.play(:wait(34))
   game
 }
 
@@ -152,6 +154,7 @@ test "the same holds through a long game, and nobody stays It" {
   game.enter(0, "shout anyone is safe")
   game.enter(1, "shout nobody can tag")
   game.enter(2, "shout anyone keeps the ball")
+  expect game.ground.book.rules.count(each => each.author is not none) == 3
   for _ in 0..10 {
     before = game.ground.children.filter(each => each.is_it()).map(each => each.it_since)
     for seat in 0..3 { game.enter(seat, "fetch") }

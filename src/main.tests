@@ -15,6 +15,27 @@ fn send(connection: Str, text: Str) -> Text {
 
 fn join(name: Str) { expect send(name, "{name}\n").contains("Welcome") }
 
+// Waits until a new player at the gate has this much breath, and skips what they were told.
+fn rest(name: Str, breath: Int) {
+  wait(playground.tick_length * breath.ceil_div(3))
+  _ = send(name, "")
+}
+
+test "a new player is told to get their breath, and gets none by coming back" {
+  with_server(() => {
+    for _ in 0..2 {
+      lines = send("ann", "ann\nshout anyone is safe\n").lines()
+      expect lines[2].starts_with("Welcome, Ann.")
+      expect lines[3]
+        == "You ran all the way here, so stand still for a few seconds to get your breath."
+      expect lines.has("That takes 30 breath, and you have 0. Stand still to get it back sooner.")
+      rest("ann", 30)
+      close("ann")
+      wait(100ms)
+    }
+  })
+}
+
 test "a player is asked again until their name is good and free" {
   with_server(() => {
     expect send("a", "") == "WHOEVER SHOUTED LAST\nWhat's your name?\n"
@@ -59,6 +80,7 @@ test "a mistyped command doesn't end the game" {
 test "the game goes on while a player says nothing" {
   with_server(() => {
     join("ann")
+    rest("ann", 30)
     expect send("ann", "go south\n").contains("You head south.")  // It's two steps to the fence.
     wait(200ms)
     expect not send("ann", "").contains("You stop at the fence.")
@@ -104,6 +126,7 @@ test "players who shout the same rule at once make just one rule" {
   with_server(() => {
     names = ["ann", "bob", "cat"]
     for name in names { join(name) }
+    rest("cat", 50)
     replies = simulate(only: [], () => tasks.map(names, name => {
       send(name, "shout anyone out of breath on the sand cannot tag\n") + send(name, "")
     }))

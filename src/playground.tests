@@ -1,10 +1,16 @@
 import ./commands
 
-// Adds a player at a spot.
+// Adds a player at a spot, with all their breath.
 fn Playground.put(edit self, name: Str, spot: Spot) -> Id {
   id = @join(name) else panic("the name is taken")
-  @children[@position_of(id)].spot = spot
+  edit player = @children[@position_of(id)]
+  player.spot = spot
+  rest(edit player)
   id
+}
+
+fn rest(edit one: Child) {
+  while one.breath < child.full_breath { one.breathe() }
 }
 
 fn Playground.wait(edit self, ticks: Int) {
@@ -193,6 +199,43 @@ test "a child without the breath can't shout until they've got it back, and is s
   _ = game.say(ann, "stop")
   game.wait(8)
   expect game.say(ann, "shout anyone is safe").starts_with("You shout rule 2")
+}
+
+test "a player arrives with no breath, and a computer-run child with all of it" {
+  var game = Playground.empty(1)
+  ann = game.join("Ann") else panic("the name is free")
+  expect game.say(ann, "look").contains(
+    "You're at the gate: on the tarmac, standing still, out of breath. Breath 0, score 0."
+  )
+  expect game.say(ann, "shout anyone is safe")
+    == "That takes 30 breath, and you have 0. Stand still to get it back sooner."
+  expect game.book.rules.is_empty()
+
+  game.add_computer_child(Place.gate.middle())
+  expect game.children[1].breath == 100
+}
+
+test "a new player who stands still gets their breath at the usual rate" {
+  var game = Playground.empty(1)
+  ann = game.join("Ann") else panic("the name is free")
+  game.wait(9)
+  expect game.say(ann, "look").contains("standing still, out of breath. Breath 27,")
+  game.wait(1)
+  expect game.say(ann, "look").contains("standing still. Breath 30,")
+  game.wait(3)
+  expect game.say(ann, "shout anyone holding a ball is safe")
+    .starts_with("That takes 40 breath, and you have 39.")
+  game.wait(1)
+  expect game.say(ann, "shout anyone holding a ball is safe")
+    == `You shout rule 1, "anyone holding a ball is safe". Nobody is in earshot. Breath: 2.`
+}
+
+test "a new player who runs off at once is slow" {
+  var game = Playground.empty(1)
+  ann = game.join("Ann") else panic("the name is free")
+  _ = game.say(ann, "go north")
+  game.wait(10)
+  expect game.child(ann).spot.steps_to(Place.gate.middle()) == 5 and game.child(ann).breath == 10
 }
 
 test "a player who keeps leaving and coming back never has the breath to shout" {
@@ -760,6 +803,7 @@ test "only a computer-run child who comes off worse makes up a rule, and it's on
     (each(Mind.player, Mind.computer(minute)), each(Mind.player, Mind.computer(minute)))
   chaser = game.admit("Ann", it_mind, Spot { x: 0, y: 0 })
   runner = game.admit("Bob", runner_mind, Spot { x: 1, y: 0 })
+  for edit one in game.children { rest(edit one) }
   for _ in 0..500 {
     if not game.book.rules.is_empty() { break }
     game.children[0].it_since = 0

@@ -10,6 +10,7 @@ const rules_per_page = 15
 pub fn welcome(name: Str) -> Text {
   """
     Welcome, {name}. You're at the gate, and the game is already going.
+    You ran all the way here, so stand still for a few seconds to get your breath.
     Carry balls to their goals, keep away from It, and shout rules that suit you.
     A rule only counts between children who have both heard it. To start, try:
       look

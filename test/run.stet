@@ -3,6 +3,7 @@
 import exec
 import net
 import settings
+import tasks
 
 const seats = 100
 
@@ -14,6 +15,15 @@ fn read_until(client: net.Conn, marker: Str) -> Text {
   }
 
   text
+}
+
+// Keeps a player at the gate, even after a tag, until they have all their breath.
+fn get_breath(client: net.Conn) {
+  loop {
+    client.add("go gate\nlook\nhelp\n".bytes)
+    if read_until(client, "see the scores, or go home").contains("Breath 100,") { return }
+    _ = tasks.sleep(100ms)
+  }
 }
 
 fn main() {
@@ -29,6 +39,7 @@ fn main() {
     client = net.connect("127.0.0.1", port)
     client.add("player{Char(u8('a' + seat / 10))}{Char(u8('a' + seat % 10))}\r\n".bytes)
     _ = read_until(client, "Welcome")
+    if seat == 0 { get_breath(client) }
     clients.push(client)
   }
 
