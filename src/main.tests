@@ -47,6 +47,28 @@ test "a player is asked again until their name is good and free" {
   })
 }
 
+test "a name that would confuse everyone is refused, and another is waited for" {
+  with_server(() => {
+    _ = send("a", "")
+    for name in ["YOU", "it", "Nobody"] {
+      expect send("a", "{name}\n")
+        == "That name would confuse everyone. What else do they call you?\n"
+    }
+
+    expect send("a", "Kitty\n").starts_with("Welcome, Kitty.")
+  })
+}
+
+test "quit in place of a name goes home" {
+  with_server(() => {
+    join("ann")
+    _ = send("b", "")
+    reply = write_bytes("b", each("Quit\n", "quit\n", " QUIT \r\n"), 200ms)
+    expect reply.bytes().utf8_lossy() == "You go home. Bye!\n" and reply.is_closed()
+    expect not send("ann", "who\n").contains("Quit")
+  })
+}
+
 test "of players who ask for one name at once, just one gets it" {
   with_server(() => {
     replies = simulate(only: [], () => tasks.map_index(3, i => send("client-{i}", "ann\n")))
