@@ -11,6 +11,13 @@ pub type Breath = Int where 0 <= it <= full_breath
 // An id is never used again, so it can't come to mean a later child with the same name.
 pub type Id = Int
 
+// The game's own sentences use these words, so as names they'd make it say false things.
+const confusing_names: List<Text> = [
+  "you", "it", "nobody", "somebody", "anybody", "anyone", "everybody", "everyone",
+]
+
+pub type Name = Text where not confusing_names.has(it.lower_ascii())
+
 // What a child keeps doing until it's done, or they're told otherwise. Nobody could type each step.
 pub type Order = stay | head(Direction) | go_to(Spot) | chase(Id) | flee | fetch
 
@@ -22,7 +29,7 @@ pub data Ball { goal: Place }
 
 pub type Child {
   pub readonly id: Id,
-  pub readonly name: Text,
+  pub readonly name: Name,
   pub readonly mind: Mind,
   // Every command copies the playground, so what can grow large is Frozen.
   pub readonly heard: Frozen<Set<Number>>,
@@ -131,3 +138,17 @@ pub fn parse_name(word: Str) -> Text? {
 
 expect parse_name("aNN") == "Ann"
 expect ["", "a", "ann b", "ann\r", "zoë", "abcdefghijklm"].all(word => parse_name(word) is none)
+
+test "eight words aren't names, in any case, and a longer word that has one in it is" (
+  capitals: u16,
+) {
+  for word in "you it nobody somebody anybody anyone everybody everyone".words() {
+    var name = ""
+    for at, letter in word.bytes {
+      name.push_char(Char(if (capitals >> at) % 2 == 1 { letter.upper_ascii() } else { letter }))
+    }
+
+    expect Name.of(name) is none
+    expect Name.of("{name}s") is not none and Name.of("K{name}") is not none
+  }
+}
