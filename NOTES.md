@@ -34,9 +34,12 @@
 6. The game never stops: somebody is always It, and no ball is ever lost, whoever leaves or stalls.
 7. Leaving and coming back never gives a player more breath than standing still for that time would
    have.
+8. Nobody on the playground is called You, It, Nobody, Somebody, Anybody, Anyone, Everybody or
+   Everyone, in any case.
 
 ## Other rules
 - A name is 2 to 12 letters, in any case, and can't be one that a child on the playground has.
+  It may contain a refused word, as Kitty does. `quit` in place of a name ends the connection.
 - A player starts at the gate with no rules and no score, and loses both on leaving.
 - `go` reads only its last word, as in `go to the castle`, or its last two if both are directions,
   as in `go north west`.

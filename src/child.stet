@@ -49,7 +49,7 @@ pub type Child {
   // A child learns only by hearing, and never forgets.
   claim every method except [hear] { identical(@heard, old @heard) }
 
-pub fn Child.new(id: Id, name: Str, mind: Mind, spot: Spot) -> Child {
+pub fn Child.new(id: Id, name: Name, mind: Mind, spot: Spot) -> Child {
   claim every number: Number { not result.knows(number) }
 
   Child {

@@ -4,13 +4,14 @@ part of playground
 const computer_children = 24
 const protest_chance = 0.025  // for each meeting that a child loses
 
-const computer_names = """
+const computer_names: List<Name> = """
   Abe Ada Alf Bea Bo Cleo Dev Dot Edie Eli Fern Finn Gus Hal Hana Ida Ivo Jo Jude Kit Lev Lulu Mo Mina
   Ned Nia Olu Otis Pia Pip Quin Raj Rosa Sid Suki Tam Teo Uma Vic Wren Xan Yara Yuri Zed
-  """
+  """.words()
+  .map(word => Name(word))
 
 fn Playground.add_computer_child(edit self, spot: Spot) {
-  free = computer_names.words().filter(name => not @has_name(name))
+  free = computer_names.filter(name => not @has_name(name))
   name = @rng.choice(free) else panic("a newcomer can always have the name of the child who left")
   home_time = @now + @rng.between(3 * minute, 15 * minute)
   _ = @admit(name, :computer(home_time), spot)

@@ -3,7 +3,7 @@
 part moving, shouting, meeting, being_it, balls, computer
 
 import random
-import ./child { Ball, Child, Id, Mind, Order }
+import ./child { Ball, Child, Id, Mind, Name, Order }
 import ./commentary
 import ./encounter { Outcome, Verdict }
 import ./grammar { Utterance }
@@ -128,7 +128,7 @@ pub fn Playground.tell(edit self, id: Id, line: Str) {
 
 fn Playground.has_name(self, name: Str) -> Bool { @children.any(each => each.name == name) }
 
-fn Playground.admit(edit self, name: Str, mind: Mind, spot: Spot) -> Id {
+fn Playground.admit(edit self, name: Name, mind: Mind, spot: Spot) -> Id {
   id = @next_id
   @next_id += 1
   @children.push(Child(id, name, mind, spot))
@@ -136,7 +136,7 @@ fn Playground.admit(edit self, name: Str, mind: Mind, spot: Spot) -> Id {
 }
 
 // Lets a player in. Returns none if the name is taken.
-pub fn Playground.join(edit self, name: Str) -> Id? {
+pub fn Playground.join(edit self, name: Name) -> Id? {
   if @has_name(name) { none } else { @admit(name, :player, Place.gate.middle()) }
 }
 

@@ -343,7 +343,7 @@ test "a computer-run child stays for at least three minutes" {
 
 test "children who go home are replaced, even if players have taken every other name" {
   var game = Playground(1)
-  for name in computer_names.words() { _ = game.join(name) }
+  for name in computer_names { _ = game.join(name) }
   first = game.children.filter(each => each.mind != :player).map(each => each.id)
   game.wait(16 * minute)
   expect first.all(id => game.find(id) is none)

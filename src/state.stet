@@ -2,7 +2,7 @@
 // runs on a draft, so if it panics, the state stays as it was and the other players carry on.
 import shared_state { SharedState, Table, Tx, Visitor }
 import tasks
-import ./child { Id }
+import ./child { Id, Name }
 import ./playground { Playground }
 
 pub const max_outbox_size = 64 << 10  // A player who falls further behind is disconnected.
@@ -35,7 +35,7 @@ pub fn State.play(edit self, edit tx: Tx, change: fn(edit Playground)) {
 }
 
 // Returns none if the name is taken.
-pub fn State.join(edit self, name: Str) -> Id? {
+pub fn State.join(edit self, name: Name) -> Id? {
   id = try @game.join(name)
   @outboxes.put(id, Outbox {})
   id

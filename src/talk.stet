@@ -3,13 +3,14 @@ import net
 import shared_state
 import tasks
 import server/listener
-import ./child { Id }
+import ./child { Id, Name }
 import ./commands
 import ./state { Shared }
 import ./views
 
 const max_line_size = 512
 const player_idle_timeout = 30m
+const farewell = "You go home. Bye!\n"
 
 pub const options: listener.Options = listener.Options {
   max_connections: 100,
@@ -30,8 +31,16 @@ pub fn handle_connection(edit connection: listener.Connection) {
   connection.send("WHOEVER SHOUTED LAST\nWhat's your name?\n")
   loop {
     connection.mark_idle()
-    name = child.parse_name(connection.read_line(max_line_size).utf8_lossy().trim()) else {
+    line = connection.read_line(max_line_size).utf8_lossy().trim().lower_ascii()
+    if line == "quit" { return connection.send(farewell) }
+
+    word = child.parse_name(line) else {
       connection.send("A name is 2 to 12 letters, from a to z. What's yours?\n")
+      continue
+    }
+
+    name = Name.of(word) else {
+      connection.send("That name would confuse everyone. What else do they call you?\n")
       continue
     }
 
@@ -62,7 +71,7 @@ fn play(edit connection: listener.Connection, player: Player) {
     ) else continue
 
     line = bytes.utf8_lossy().trim().lower_ascii()
-    if line == "quit" { return connection.send("You go home. Bye!\n") }
+    if line == "quit" { return connection.send(farewell) }
     shared_state.change(
       Shared,
       (shared, tx) => shared.play(edit tx, game => commands.run(edit game, id, line)),
