@@ -1,6 +1,6 @@
 // These tests run the real main on a simulated network and clock.
 import tasks
-import server/scenarios { checkpoint, close, send_sigterm, wait, write_bytes }
+import server/scenarios { Checkpoint, checkpoint, close, send_sigterm, wait, write_bytes }
 
 with scenarios
 
@@ -129,6 +129,35 @@ test "silence is allowed for a minute before a name, and for half an hour after"
     wait(4s)
     expect send("ann", "")
       .ends_with("You've been quiet for so long that you're called home. Bye!\n")
+  })
+}
+
+const too_slow = "You took too long to give a name. Bye!\n"
+
+// Waits until this long after `start`.
+fn wait_until(start: Checkpoint, time: Duration) {
+  wait(time - Duration.from_ms(checkpoint().at - start.at))
+}
+
+test "a connection that gives no good name in a minute is sent away" {
+  lines: List<(Duration, Str)> = [(20s, "\n"), (40s, "you\n"), (55s, "ann\n")]
+  letters = List.filled_by(5, i => (10s * (i + 1), "a"))
+  sent = each(lines, letters)
+  with_server(() => {
+    join("ann")
+    start = checkpoint()
+    _ = send("b", "")
+    for (time, text) in sent {
+      wait_until(start, time)
+      _ = send("b", text)
+    }
+
+    wait_until(start, 58s)
+    early = write_bytes("b", "", 200ms)
+    expect early.bytes().is_empty() and not early.is_closed()
+    wait_until(start, 61s)
+    late = write_bytes("b", "", 200ms)
+    expect late.bytes().utf8_lossy() == too_slow and late.is_closed()
   })
 }
 
