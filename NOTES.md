@@ -19,8 +19,6 @@
   counts as two, though "standing still" says it in one. Whichever comes first fixes the count.
 - **When do rules conflict?** When both apply to the child in question and say opposite things, such
   as "is safe" and "is not safe".
-- **May a connection hold a seat without playing?** Taken as yes. One that sends a blank line every
-  minute never has to give a name, and 100 of them fill the server. The alternative is a deadline.
 - **What if a bug makes a tick panic?** It's logged, undone and tried again, so the game may stand
   still until a player changes something. The alternative is to stop the server.
 
@@ -36,6 +34,7 @@
    have.
 8. Nobody on the playground is called You, It, Nobody, Somebody, Anybody, Anyone, Everybody or
    Everyone, in any case.
+9. No connection keeps a seat for over a minute without joining the game.
 
 ## Other rules
 - A name is 2 to 12 letters, in any case, and can't be one that a child on the playground has.
@@ -66,4 +65,8 @@
   author is playing. A meeting between places counts for the nearest one.
 - A computer-run child goes home after 3 to 15 minutes, and a newcomer who has heard nothing comes in.
 - The server holds 100 connections. It drops one that sends a line over 512 bytes, falls 64 KB behind,
-  or is silent for 30 minutes (one minute, before giving a name).
+  or is silent for 30 minutes after joining.
+- When it's full, a newcomer may take the seat of a connection that hasn't sent a whole line, usually
+  once that one has had 5 seconds. It's told that the playground is full.
+- A connection that's sent away before it has joined, and is still sending, takes up to half a second
+  more to close, so that it gets its last line.

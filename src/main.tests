@@ -4,6 +4,8 @@ import server/scenarios { Checkpoint, checkpoint, close, send_sigterm, wait, wri
 
 with scenarios
 
+const too_slow = "You took too long to give a name. Bye!\n"
+
 fn with_server(scenario: fn()) {
   scenarios.run(main, settings: ["--listen", "127.0.0.1:8090", "--seed", "1"], scenario)
 }
@@ -121,18 +123,16 @@ test "a line may have 512 bytes, and no more" {
 
 test "silence is allowed for a minute before a name, and for half an hour after" {
   set_time_limit(120s)
-  (opening, allowed) = each(("", 1m), ("ann\n", 30m))
+  called_home = "You've been quiet for so long that you're called home. Bye!\n"
+  (opening, allowed, goodbye) = each(("", 1m, too_slow), ("ann\n", 30m, called_home))
   with_server(() => {
     _ = send("ann", opening)
     wait(allowed - 2s)
-    expect not send("ann", "").contains("called home")
+    expect not send("ann", "").contains("Bye!")
     wait(4s)
-    expect send("ann", "")
-      .ends_with("You've been quiet for so long that you're called home. Bye!\n")
+    expect send("ann", "").ends_with(goodbye)
   })
 }
-
-const too_slow = "You took too long to give a name. Bye!\n"
 
 // Waits until this long after `start`.
 fn wait_until(start: Checkpoint, time: Duration) {
@@ -158,6 +158,35 @@ test "a connection that gives no good name in a minute is sent away" {
     wait_until(start, 61s)
     late = write_bytes("b", "", 200ms)
     expect late.bytes().utf8_lossy() == too_slow and late.is_closed()
+  })
+}
+
+test "a name given at the last moment is as good as any" {
+  with_server(() => {
+    start = checkpoint()
+    _ = send("cat", "")
+    wait_until(start, 58s)
+    expect send("cat", "Cat\n").starts_with("Welcome, Cat.")
+    wait(2m)
+    expect send("cat", "who\n").contains("  Cat (")
+  })
+}
+
+test "a connection that ends before it has joined is told why, once, after its other answers" {
+  ending = each("quit", "long line", "shutdown")
+  with_server(() => {
+    _ = send("a", "")
+    (reply, goodbye) = match ending {
+      "quit" => (send("a", "it\nquit\n"), "You go home. Bye!\n")
+      "long line" => (send("a", "it\n{"x".repeat(600)}\n"), "That line is too long. Bye!\n")
+      else => {
+        answer = send("a", "it\n")
+        send_sigterm()
+        (answer + send("a", ""), "The playground is closing. Bye!\n")
+      }
+    }
+
+    expect reply == "That name would confuse everyone. What else do they call you?\n{goodbye}"
   })
 }
 

@@ -9,8 +9,10 @@ import ./state { Shared }
 import ./views
 
 const max_line_size = 512
+const time_to_join = 60s
 const player_idle_timeout = 30m
 const farewell = "You go home. Bye!\n"
+const too_slow = "You took too long to give a name. Bye!\n"
 
 pub const options: listener.Options = listener.Options {
   max_connections: 100,
@@ -21,18 +23,31 @@ pub const options: listener.Options = listener.Options {
 }
 
 // However the connection ends, its Player is dropped, which takes the child off the playground.
-unique type Player { id: Id } cleanup leave(id)
+unique type Player { id: Id, name: Name } cleanup leave(id)
 
 fn leave(id: Id) {
   shared_state.change(Shared, (shared, tx) => shared.leave(edit tx, id))
 }
 
 pub fn handle_connection(edit connection: listener.Connection) {
+  joined = tasks.limit_waits(time_to_join, () => ask_name(edit connection)) catch reason {
+    // A read fails with `:idle` once the time is up, however much has been sent.
+    line = if reason == :idle { too_slow } else { goodbye(reason) else fail reason }
+    turn_away(edit connection, line)
+  }
+
+  player = joined else turn_away(edit connection, farewell)
+  connection.send("{views.welcome(player.name)}\n")
+  play(edit connection, player)
+}
+
+// Returns none if they quit.
+fn ask_name(edit connection: listener.Connection) -> Player? {
   connection.send("WHOEVER SHOUTED LAST\nWhat's your name?\n")
   loop {
     connection.mark_idle()
     line = connection.read_line(max_line_size).utf8_lossy().trim().lower_ascii()
-    if line == "quit" { return connection.send(farewell) }
+    if line == "quit" { return none }
 
     word = child.parse_name(line) else {
       connection.send("A name is 2 to 12 letters, from a to z. What's yours?\n")
@@ -49,10 +64,20 @@ pub fn handle_connection(edit connection: listener.Connection) {
       continue
     }
 
-    player = Player { id }
-    connection.send("{views.welcome(name)}\n")
-    return play(edit connection, player)
+    return Player { id, name }
   }
+}
+
+// Ends a connection that hasn't joined. After most endings, the listener lets a client that goes on
+// sending keep its seat for 8 seconds more. After `:closed`, it's half a second at most.
+fn turn_away(edit connection: listener.Connection, line: Str) -> never {
+  tasks.limit_waits(100ms, () => {
+    connection.send(line)
+    connection.flush()
+  })
+
+  connection.mark_idle()
+  fail listener.EndReason.closed
 }
 
 fn play(edit connection: listener.Connection, player: Player) {
@@ -79,15 +104,17 @@ fn play(edit connection: listener.Connection, player: Player) {
   }
 }
 
-// The listener calls this whenever a connection ends, unless handle_connection returned normally.
-pub fn send_goodbye(socket: net.Conn, reason: listener.EndReason) {
-  line = match reason {
+fn goodbye(reason: listener.EndReason) -> Str? {
+  match reason {
     :full => "The playground is full. Try again later.\n"
     :draining => "The playground is closing. Bye!\n"
     :idle => "You've been quiet for so long that you're called home. Bye!\n"
     :too_long => "That line is too long. Bye!\n"
-    :stopped(_) | :closed | :aborted => return
+    :stopped(_) | :closed | :aborted => none
   }
+}
 
-  _ = Net.write(socket, line)
+// The listener calls this whenever a connection ends, unless handle_connection returned normally.
+pub fn send_goodbye(socket: net.Conn, reason: listener.EndReason) {
+  _ = Net.write(socket, goodbye(reason) else return)
 }

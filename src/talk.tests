@@ -60,3 +60,13 @@ test "whatever a connection sends, its seat is free once its minute is up" (
 test "a connection that ends at the last moment can't keep its seat by closing slowly" {
   expect_seat_is_freed([(50, each(Stall.all))], each("", "quit\n", "?".repeat(600)))
 }
+
+test "a newcomer can take the seat of a connection that has sent nothing for five seconds" {
+  scenarios.run(serve_one_seat, () => {
+    _ = write_bytes("silent", "", 200ms)
+    wait(5s)
+    expect write_bytes("ann", "ann\n", 200ms).bytes().utf8_lossy().contains("Welcome, Ann.")
+    expect write_bytes("silent", "", 200ms).bytes().utf8_lossy()
+      == "The playground is full. Try again later.\n"
+  })
+}
