@@ -1,26 +1,7 @@
 # Notes
 
 ## Open questions about the spec
-- **Is it repeating when somebody shouts, as their own idea, a rule that's already going round?**
-  Taken as yes, even if they hadn't heard it or put it in other words. It comes out in its first
-  wording and keeps its age. Otherwise anyone could make a rule newer by rewording it, and two
-  children could know the same rule and not share it. Two rules are the same if they say the same
-  thing about exactly the same children, as "anyone standing still is safe" and "anyone is safe
-  unless running or hopping" do. The price is that the last to shout can lose: if a far-off child
-  once shouted "anyone is safe" to nobody, shouting it now doesn't beat a later "nobody is safe".
-  The alternative is that a shout is a repeat only if the shouter had heard the rule.
-- **What does `unless` do?** It counts as a condition, and where it's met the rule says nothing. So
-  "anyone on the grass is safe unless holding a ball" has two conditions, and doesn't say that a
-  child with a ball is unsafe. Nor does "nobody is safe unless on the grass" make the grass safe.
-- **Can a rule be padded to give it more conditions?** Taken as no. A shout is refused if one of its
-  conditions adds nothing, as in "on the grass unless on the sand", or if it could never apply.
-- **Does a long way of putting a rule make it stronger?** Taken as yes, if it's shouted first.
-  "Unless running or hopping" has two conditions that each narrow the rule, so it's accepted and
-  counts as two, though "standing still" says it in one. Whichever comes first fixes the count.
-- **When do rules conflict?** When both apply to the child in question and say opposite things, such
-  as "is safe" and "is not safe".
-- **What if a bug makes a tick panic?** It's logged, undone and tried again, so the game may stand
-  still until a player changes something. The alternative is to stop the server.
+None.
 
 ## Rules that must always hold
 1. Nobody is bound by a rule they haven't heard. A meeting is settled only by rules that both
@@ -44,6 +25,16 @@
   as in `go north west`.
 - `nobody` reverses a rule's effect. `anybody`, `everyone`, `everybody`, `who is`, `when`, `while`,
   `can't` and `isn't` are understood too. A rule's wording is kept in lower case, without punctuation.
+- `unless` counts as a condition, and where it's met the rule says nothing. So "anyone on the grass is
+  safe unless holding a ball" has two conditions, and doesn't say that a child with a ball is unsafe.
+- Padding is refused: a condition that adds nothing, as in "on the grass unless on the sand". So is a
+  rule that could never apply.
+- A long wording that's shouted first keeps its count. "Unless running or hopping" counts as two
+  conditions, though "standing still" says it in one.
+- Rules conflict when both apply and give opposite answers to one question, such as "is safe" and
+  "is not safe".
+- Shouting a rule that's going round is a repeat, in any words, and even if the shouter hadn't heard
+  it. Two rules are the same if they say the same thing about exactly the same children.
 - A repeat costs as much breath as the rule's first shout did, whatever words it's put in. Those who
   knew the rule aren't shown it again.
 - Breath comes back at 6 a second while standing still, and otherwise at 2. A computer-run child
@@ -64,6 +55,7 @@
 - A rule scores only if it overturned the usual outcome or beat another rule, and only while its
   author is playing. A meeting between places counts for the nearest one.
 - A computer-run child goes home after 3 to 15 minutes, and a newcomer who has heard nothing comes in.
+- A tick that fails is logged and undone, and the next is tried.
 - The server holds 100 connections. It drops one that sends a line over 512 bytes, falls 64 KB behind,
   or is silent for 30 minutes after joining.
 - When it's full, a newcomer may take the seat of a connection that hasn't sent a whole line, usually
