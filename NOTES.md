@@ -16,6 +16,11 @@ None.
 8. Nobody on the playground is called You, It, Nobody, Somebody, Anybody, Anyone, Everybody or
    Everyone, in any case.
 9. No connection keeps a seat for over a minute without joining the game.
+10. A forecast is what would really happen if we met as we are, by the same rules. Its advice, taken
+    at once, turns it my way.
+11. No forecast, advice or trace shows me the number or words of a rule that I haven't heard, and no
+    such rule shapes a forecast or advice.
+12. `ask`, `look` and `trace` change nothing in the game, and nobody else is told of them.
 
 ## Other rules
 - A name is 2 to 12 letters, in any case, and can't be one that a child on the playground has.
@@ -46,6 +51,13 @@ None.
 - A meeting needs something at stake. Two Its don't meet, and nobody takes a ball from It. The same
   two children don't meet again for 6 seconds.
 - Only the two who meet are told why. Others in earshot see just a tag, or a ball changing hands.
+- Advice may name a rule that the other child knows, or one about something else, if it's being out
+  of breath that turns the meeting.
+- A bare `ask` or `insist` picks the nearest child with something at stake, even if that meeting would
+  go my way and a further one wouldn't.
+- The warning that It is after me gives the distance from which It set off, and has a forecast if
+  that was in earshot. The forecast is made once everybody has moved in that tick, since I can't act
+  any sooner. If that has taken It out of earshot, the advice allows for It not hearing a repeat.
 - Three children are It. It runs a third faster, and keeps any ball but can't score with it.
 - A new It can't move for 3 seconds, and the tagger starts to flee. A child who loses a ball can't
   move for 2 seconds.
