@@ -6,11 +6,19 @@ import ./rulebook { Number, Rulebook }
 
 pub type Outcome = tagged | cannot_tag | safe | ball_taken | ball_kept
 
+pub fn Outcome.favors_challenger(self) -> Bool { self is :tagged | :ball_taken }
+
 // `rulings` has each question that had to be asked, in order.
 pub data Verdict { outcome: Outcome, rulings: List<Ruling> }
 
 pub fn Verdict.deciding_ruling(self) -> read Ruling {
   @rulings.last() else panic("every meeting asks a question")
+}
+
+// It wants to tag anyone who isn't It. Any other child with empty hands wants their ball.
+pub fn wants_something(challenger: Child, defender: Child) -> Bool {
+  not defender.is_it()
+    and (challenger.is_it() or (challenger.ball is none and defender.ball is not none))
 }
 
 fn dispute(question: Question, about: Child, other: Child) -> Dispute {
@@ -97,6 +105,22 @@ pub spec fn settles(verdict: Verdict, book: Rulebook, challenger: Child, defende
   }
 }
 
+// Decides a meeting, without carrying it out.
+pub fn settle(book: Rulebook, challenger: Child, defender: Child) -> Verdict {
+  claim settles(result, book, challenger, defender)
+
+  if not challenger.is_it() {
+    keeps_ball = referee.decide(book, dispute(:keeps_ball, defender, challenger))
+    outcome: Outcome = if keeps_ball.answer() { :ball_kept } else { :ball_taken }
+    return Verdict { outcome, rulings: [keeps_ball] }
+  }
+
+  can_tag = referee.decide(book, dispute(:can_tag, challenger, defender))
+  if not can_tag.answer() { return Verdict { outcome: :cannot_tag, rulings: [can_tag] } }
+  is_safe = referee.decide(book, dispute(:is_safe, defender, challenger))
+  Verdict { outcome: if is_safe.answer() { :safe } else { :tagged }, rulings: [can_tag, is_safe] }
+}
+
 pub fn try_tag(book: Rulebook, edit chaser: Child, edit runner: Child, now: Int) -> Verdict {
   require chaser.is_it() and not runner.is_it()
   claim settles_tag(result, book, old chaser, old runner)
@@ -106,20 +130,17 @@ pub fn try_tag(book: Rulebook, edit chaser: Child, edit runner: Child, now: Int)
   claim if share_no_rule(book, old chaser, old runner) { runner.is_it() }
   claim cites_only_shared_rules(result, old chaser, old runner)
 
-  can_tag = referee.decide(book, dispute(:can_tag, chaser, runner))
-  if not can_tag.answer() { return Verdict { outcome: :cannot_tag, rulings: [can_tag] } }
-  is_safe = referee.decide(book, dispute(:is_safe, runner, chaser))
-  if is_safe.answer() {
-    return Verdict { outcome: :safe, rulings: [can_tag, is_safe] }
+  verdict = settle(book, chaser, runner)
+  if verdict.outcome == :tagged {
+    chaser.it_since = none
+    runner.become_it(now)
   }
 
-  chaser.it_since = none
-  runner.become_it(now)
-  Verdict { outcome: :tagged, rulings: [can_tag, is_safe] }
+  verdict
 }
 
 pub fn try_snatch(book: Rulebook, edit snatcher: Child, edit holder: Child, now: Int) -> Verdict {
-  require snatcher.ball is none and holder.ball is not none
+  require not snatcher.is_it() and snatcher.ball is none and holder.ball is not none
   claim settles_snatch(result, book, old snatcher, old holder)
   claim if result.outcome == :ball_kept {
     holder.ball == old holder.ball and snatcher.ball is none
@@ -131,12 +152,11 @@ pub fn try_snatch(book: Rulebook, edit snatcher: Child, edit holder: Child, now:
   claim if share_no_rule(book, old snatcher, old holder) { snatcher.ball is not none }
   claim cites_only_shared_rules(result, old snatcher, old holder)
 
-  keeps_ball = referee.decide(book, dispute(:keeps_ball, holder, snatcher))
-  if keeps_ball.answer() {
-    return Verdict { outcome: :ball_kept, rulings: [keeps_ball] }
+  verdict = settle(book, snatcher, holder)
+  if verdict.outcome == :ball_taken {
+    snatcher.ball = holder.ball.take()
+    holder.stuck_until = now + 4  // This gives the snatcher a head start.
   }
 
-  snatcher.ball = holder.ball.take()
-  holder.stuck_until = now + 4  // This gives the snatcher a head start.
-  Verdict { outcome: :ball_taken, rulings: [keeps_ball] }
+  verdict
 }

@@ -24,12 +24,6 @@ fn Playground.can_meet(self, challenger: Child, defender: Child) -> Bool {
     and not @have_just_met(challenger.id, defender.id)
 }
 
-// It wants to tag anyone who isn't It. Any other child with empty hands wants their ball.
-fn wants_something(challenger: Child, defender: Child) -> Bool {
-  not defender.is_it()
-    and (challenger.is_it() or (challenger.ball is none and defender.ball is not none))
-}
-
 // They're within a step, something is at stake, and the challenger isn't being made to wait.
 spec fn Playground.are_due_to_meet(self, challenger: Child, defender: Child) -> Bool {
   challenger.spot.steps_to(defender.spot) <= 1
@@ -46,8 +40,10 @@ fn Playground.find_defender(self, challenger: Child) -> Int? {
     none => every each in @children { not @are_due_to_meet(challenger, each) }
   }
 
-  within_reach =
-    @children.filter(each => wants_something(challenger, each) and @can_meet(challenger, each))
+  within_reach = @children.filter(each => {
+    encounter.wants_something(challenger, each) and @can_meet(challenger, each)
+  })
+
   @find((try within_reach.min_by(each => challenger.order != :chase(each.id))).id)
 }
 
@@ -145,7 +141,7 @@ fn Playground.meet(edit self, at: Int, other: Int) {
 
   deciding = verdict.deciding_ruling()
   about = if deciding.question.is_about_challenger() { challenger } else { defender }
-  loser = if verdict.outcome is :tagged | :ball_taken { defender } else { challenger }
+  loser = if verdict.outcome.favors_challenger() { defender } else { challenger }
   @protest(loser.id, deciding, about.situation())
   prove @shows_outcome(verdict.outcome, old self, at, other)
   prove @has_told(a, commentary.explain(book, verdict, a, b, true), old @notices.size)
