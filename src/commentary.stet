@@ -1,6 +1,7 @@
 // Puts a meeting into words.
 import ./child { Child }
 import ./encounter { Outcome, Verdict }
+import ./forecast { Forecast }
 import ./referee { Ruling }
 import ./rulebook { Rule, Rulebook }
 
@@ -20,6 +21,23 @@ table to_defender(outcome: Outcome, other: Str) -> Text {
   :safe       | _ => "{other} catches you, but you're safe."
   :ball_taken | _ => "{other} takes your ball!"
   :ball_kept  | _ => "{other} grabs for your ball, but you keep it."
+}
+
+table prediction(is_challenger: Bool, outcome: Outcome, other: Str) -> Text {
+  true  | :tagged     | _ => "You would tag {other}."
+  true  | :cannot_tag | _ => "You could not tag {other}."
+  true  | :safe       | _ => "{other} would be safe."
+  true  | :ball_taken | _ => "You would take the ball."
+  true  | :ball_kept  | _ => "{other} would keep the ball."
+  false | :tagged     | _ => "{other} would tag you."
+  false | :cannot_tag | _ => "{other} could not tag you."
+  false | :safe       | _ => "You would be safe."
+  false | :ball_taken | _ => "{other} would take the ball."
+  false | :ball_kept  | _ => "You would keep the ball."
+}
+
+pub fn predict(ahead: Forecast, other: Str) -> Text {
+  prediction(ahead.is_challenger, ahead.verdict.outcome, other)
 }
 
 // Onlookers see what changes hands. Only a shout teaches them a rule.

@@ -718,7 +718,7 @@ test "look shows the ground nearby, and all that rules can ask about those in ea
     "You're at the meadow: on the grass, standing still, holding a ball. Breath 100, score 0.",
     "Your ball is for the yard, 26 steps southeast.",
     "In earshot:",
-    "  Ann, 2 steps west: It, on the grass, standing still",
+    "  Ann, 2 steps west: It, on the grass, standing still. Ann would tag you.",
   ]
 }
 
@@ -871,4 +871,51 @@ test "a full breath is enough for any rule without padding" {
   }
 
   expect longest == child.full_breath
+}
+
+// Has just these children hear a rule, from somebody who then goes home.
+fn Playground.teach(edit self, hearers: [Id], text: Str) {
+  crier = @put("Crier", Spot { x: 77, y: 39 })
+  shouted = @shout(crier, grammar.parse(text)).rule
+  for id in hearers { @children[@position_of(id)].hear(shouted.number) }
+  @leave(crier)
+}
+
+// Ann stands still on the grass. Bob is It, running on the tarmac, five steps east.
+fn stand_off(bob_mind: Mind = :player) -> (Playground, Id, Id) {
+  var game = Playground.empty(1)
+  ann = game.put("Ann", Spot { x: 22, y: 7 })
+  bob = game.admit("Bob", bob_mind, Spot { x: 27, y: 7 })
+  rest(edit game.children[1])
+  game.children[1].it_since = 0
+  game.children[1].is_moving = true
+  (game, ann, bob)
+}
+
+test "look gives each of two children their side of the forecast" {
+  (is_tag, text, for_ann, for_bob) = each(
+    (true, "nobody running can tag", "Bob could not tag you.", "You could not tag Ann."),
+    (true, "anyone on the grass is safe", "You would be safe.", "Ann would be safe."),
+    (true, "anyone running is safe", "Bob would tag you.", "You would tag Ann."),
+    (false, "anyone keeps the ball", "You would keep the ball.", "Ann would keep the ball."),
+    (false, "anyone is safe", "Bob would take the ball.", "You would take the ball."),
+  )
+  var (game, ann, bob) = stand_off()
+  game.teach([ann, bob], text)
+  game.children[0].ball = Ball { goal: :yard }
+  if not is_tag { game.children[1].it_since = none }
+  expect game.say(ann, "look").ends_with("on the tarmac, running. {for_ann}")
+  expect game.say(bob, "look").ends_with("on the grass, standing still, holding a ball. {for_bob}")
+}
+
+test "look has no forecast where nothing is at stake" {
+  var (game, ann, _) = stand_off()
+  are_it = each(true, false)
+  ball: Ball? = each(none, Ball { goal: :yard })
+  for edit one in game.children {
+    one.it_since = if are_it { 0 } else { none }
+    one.ball = ball
+  }
+
+  expect game.say(ann, "look").ends_with(if ball is none { "running" } else { "holding a ball" })
 }

@@ -1,5 +1,7 @@
 // What a player can read and look at.
 import ./child { Child }
+import ./commentary
+import ./forecast
 import ./ground { Place, Spot }
 import ./playground { Playground }
 import ./referee
@@ -21,7 +23,7 @@ pub fn welcome(name: Str) -> Text {
 }
 
 pub const help = """
-  look, map     see what's near you, or the whole playground
+  look, map     see who's near you and how meeting them would go, or the whole playground
   go WHERE      run north, se and so on, or to a place on the map
   fetch, drop   get the nearest ball and carry it to its goal, or let go of it
   chase [NAME]  run after a child, to tag them if you're It, or to take their ball
@@ -117,7 +119,12 @@ pub fn look(game: Playground, viewer: Child) -> Text {
     .sorted_by(each => each.spot.steps_to(here))
   lines.push(if nearby.is_empty() { "Nobody is in earshot." } else { "In earshot:" })
   for each in nearby {
-    lines.push("  {each.name}, {here.bearing_of(each.spot)}: {describe(each)}")
+    var line = "  {each.name}, {here.bearing_of(each.spot)}: {describe(each)}"
+    if forecast.between(game.book.value, viewer, each) is some(ahead) {
+      line.add(". {commentary.predict(ahead, each.name)}")
+    }
+
+    lines.push(line)
   }
 
   lines.join("\n")
