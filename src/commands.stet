@@ -1,9 +1,12 @@
 // What each line from a player does.
-import ./child { Id }
+import ./child { Child, Id }
+import ./forecast
 import ./grammar { Nonsense, Utterance }
 import ./ground { Direction, Place }
 import ./playground { Playground }
 import ./views
+
+const unknown_name = "Nobody else here is called that."
 
 // Does what a line asks, and tells the player how that went. The line is in lower case.
 pub fn run(edit game: Playground, id: Id, line: Str) {
@@ -31,6 +34,7 @@ pub fn run(edit game: Playground, id: Id, line: Str) {
     ["drop"] => if game.drop_ball(id) { "You drop the ball." } else { "You haven't got a ball." }
     ["shout", ..] => shout(edit game, id, words[1..].join(" "))
     ["repeat", number] => repeat(edit game, id, number)
+    ["ask"] | ["ask", _] => ask(game, id, words.get(1))
     ["stop"] => {
       game.give_order(id, :stay)
       game.set_hopping(id, false)
@@ -69,9 +73,12 @@ fn go(edit game: Playground, id: Id, word: Str) -> Text {
   "You set off for the {place.name}, {game.child(id).spot.steps_to(place.middle()).with_noun("step", "steps")} away."
 }
 
+fn find_other(game: Playground, id: Id, name: Str) -> Int? {
+  game.children.find_where(each => each.name.equals_no_case_ascii(name) and each.id != id)
+}
+
 fn chase(edit game: Playground, id: Id, word: Str) -> Text {
-  at = game.children.find_where(each => each.name.equals_no_case_ascii(word) and each.id != id)
-    else return "Nobody else here is called that."
+  at = find_other(game, id, word) else return unknown_name
   game.give_order(id, :chase(game.children[at].id))
   "You run after {game.children[at].name}."
 }
@@ -144,4 +151,25 @@ fn call_out(edit game: Playground, id: Id, said: Utterance) -> Text {
   }
 
   "{opening} {made.rule.quoted()}. {audience} Breath: {game.child(id).breath}."
+}
+
+type Refusal { line: Text }
+
+// The child whom a player names, or else the nearest with something at stake.
+fn pick_in_earshot(game: Playground, me: Child, name: Str?) -> Child fails Refusal {
+  if name is some(word) {
+    named = game.children[find_other(game, me.id, word) else fail Refusal { line: unknown_name }]
+    if playground.is_in_earshot(named.spot, me.spot) { return named }
+    fail Refusal { line: "{named.name} is too far off." }
+  }
+
+  game.children
+      .filter(each => playground.is_in_earshot(each.spot, me.spot) and forecast.has_stake(me, each))
+      .min_by(each => (each.spot.steps_to(me.spot), each.name[..]))
+    else fail Refusal { line: "Nothing is at stake with anyone in earshot." }
+}
+
+fn ask(game: Playground, id: Id, name: Str?) -> Text {
+  other = pick_in_earshot(game, game.child(id), name) catch refusal { return refusal.line }
+  views.ask(game, game.child(id), other)
 }

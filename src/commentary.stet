@@ -6,6 +6,7 @@ import ./referee { Ruling }
 import ./rulebook { Rule, Rulebook }
 
 const no_rule = "No rule that you both know applies."
+pub const nothing_at_stake = "Nothing is at stake."
 
 table to_challenger(outcome: Outcome, other: Str) -> Text {
   :tagged     | _ => "You tag {other}! You're not It any more, and you run for it."
@@ -88,8 +89,30 @@ fn unshared_rule(book: Rulebook, ruling: Ruling, about: Child, reader: Child) ->
   if expected.answer() != ruling.answer() { expected.winner } else { none }
 }
 
-// Explains a meeting to one of the two children, given as they were when they met. It quotes only
-// rules that the reader has heard.
+// The indented lines that follow a meeting's headline, or its forecast. They quote only rules that
+// the reader has heard.
+pub fn details(
+  book: Rulebook,
+  verdict: Verdict,
+  reader: Child,
+  other: Child,
+  is_challenger: Bool,
+) -> Text {
+  claim every line in reasons(verdict) { result.contains(line) }
+
+  var text = ""
+  for line in reasons(verdict) { text.add("\n  {line}") }
+  for ruling in verdict.rulings {
+    about = if ruling.question.is_about_challenger() == is_challenger { reader } else { other }
+    if unshared_rule(book, ruling, about, reader) is some(unshared) {
+      text.add("\n  {other.name} hasn't heard {unshared.quoted()}.")
+    }
+  }
+
+  text
+}
+
+// Explains a meeting to one of the two children, given as they were when they met.
 pub fn explain(
   book: Rulebook,
   verdict: Verdict,
@@ -100,19 +123,11 @@ pub fn explain(
   claim every line in reasons(verdict) { result.contains(line) }
 
   (reader, other) = if is_for_challenger { (challenger, defender) } else { (defender, challenger) }
-  var text = if is_for_challenger {
+  headline = if is_for_challenger {
     to_challenger(verdict.outcome, other.name)
   } else {
     to_defender(verdict.outcome, other.name)
   }
 
-  for line in reasons(verdict) { text.add("\n  {line}") }
-  for ruling in verdict.rulings {
-    about = if ruling.question.is_about_challenger() { challenger } else { defender }
-    if unshared_rule(book, ruling, about, reader) is some(unshared) {
-      text.add("\n  {other.name} hasn't heard {unshared.quoted()}.")
-    }
-  }
-
-  text
+  headline + details(book, verdict, reader, other, is_for_challenger)
 }

@@ -919,3 +919,62 @@ test "look has no forecast where nothing is at stake" {
 
   expect game.say(ann, "look").ends_with(if ball is none { "running" } else { "holding a ball" })
 }
+
+// Ann and Bob have each heard rules that the other hasn't, and he'd tag her.
+fn uneven_stand_off(bob_mind: Mind = :player) -> (Playground, Id, Id) {
+  var (game, ann, bob) = stand_off(bob_mind)
+  game.teach([ann, bob], "anyone on the grass is safe")
+  game.teach([ann, bob], "anyone standing still is not safe")
+  game.teach([ann], "anyone on the grass and standing still is safe")
+  game.teach([ann], "nobody running can tag")
+  game.teach([bob], "anyone hopping is safe")
+  (game, ann, bob)
+}
+
+test "ask counts who has heard what, and explains the forecast by the asker's own rules" {
+  var (game, ann, bob) = uneven_stand_off()
+  reason = `What prevails is rule 2, "anyone standing still is not safe". It is newer, so it beats rule 1, "anyone on the grass is safe".`
+  expect game.say(ann, each("ask bob", "ask BOB", "ask")) == """
+    Rules you've both heard: 2. Only you: 2. Only Bob: 1.
+    Bob would tag you.
+      {reason}
+      Bob hasn't heard rule 4, "nobody running can tag".
+      Bob hasn't heard rule 3, "anyone on the grass and standing still is safe".
+    """
+  expect game.read(bob) == ""
+  expect game.say(bob, "ask") == """
+    Rules you've both heard: 2. Only you: 1. Only Ann: 2.
+    You would tag Ann.
+      {reason}
+    """
+}
+
+test "a bare ask picks the nearest child with something at stake, and then goes by name" {
+  var game = Playground.empty(1)
+  ann = game.put("Ann", Spot { x: 30, y: 14 })
+  for (name, x) in [("Eve", 31), ("Abe", 33), ("Dan", 32), ("Cat", 28)] {
+    _ = game.put(name, Spot { x, y: 14 })
+  }
+
+  for edit one in game.children[..2] { one.ball = Ball { goal: :yard } }
+  expect game.say(ann, "ask") == """
+    Rules you've both heard: 0. Only you: 0. Only Cat: 0.
+    Cat would take the ball.
+      No rule that you both know applies.
+    """
+  expect game.say(ann, "ask eve")
+    == "Rules you've both heard: 0. Only you: 0. Only Eve: 0.\nNothing is at stake."
+  expect game.say(ann, "look")
+    .lines()
+    .has("  Eve, 1 step east: on the tarmac, standing still, holding a ball")
+}
+
+test "ask reaches another child at the edge of earshot, and nobody else" {
+  var (game, ann, _) = stand_off()
+  game.children[1].spot.x = 29
+  expect game.say(ann, each("ask bob", "ask")).lines()[1] == "Bob would tag you."
+  game.children[1].spot.x = 30
+  expect game.say(ann, "ask bob") == "Bob is too far off."
+  expect game.say(ann, "ask") == "Nothing is at stake with anyone in earshot."
+  expect game.say(ann, each("ask ann", "ask zorro")) == "Nobody else here is called that."
+}

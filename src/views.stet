@@ -33,6 +33,7 @@ pub const help = """
   shout RULE    teach a rule to everyone within {playground.earshot} steps (`words` says how)
   repeat N      pass on a rule that you've heard
   rules [PAGE]  list the rules that you've heard, strongest first
+  ask [NAME]    forecast a meeting with a child in earshot, or the nearest with something at stake
   who, quit     see the scores, or go home
   """
 
@@ -128,6 +129,18 @@ pub fn look(game: Playground, viewer: Child) -> Text {
   }
 
   lines.join("\n")
+}
+
+// Compares what two children have heard, and forecasts their meeting.
+pub fn ask(game: Playground, viewer: Child, other: Child) -> Text {
+  (mine, theirs) = (viewer.heard.value, other.heard.value)
+  both = mine.count(number => theirs.has(number))
+  tally = "Rules you've both heard: {both}. Only you: {mine.size - both}. Only {other.name}: {theirs.size - both}."
+
+  book = game.book.value
+  ahead = forecast.between(book, viewer, other) else return "{tally}\n{commentary.nothing_at_stake}"
+  details = commentary.details(book, ahead.verdict, viewer, other, ahead.is_challenger)
+  "{tally}\n{commentary.predict(ahead, other.name)}{details}"
 }
 
 pub fn rules(game: Playground, viewer: Child, page: Int) -> Text {
