@@ -4,7 +4,7 @@ import ./rule { Gait, Situation }
 import ./rulebook { Number }
 
 pub const full_breath = 100
-const out_of_breath_below = 30
+pub const out_of_breath_below = 30
 
 pub type Breath = Int where 0 <= it <= full_breath
 

@@ -1,12 +1,14 @@
 // Puts a meeting into words.
 import ./child { Child }
 import ./encounter { Outcome, Verdict }
-import ./forecast { Forecast }
+import ./forecast { Advice, Forecast }
+import ./playground
 import ./referee { Ruling }
 import ./rulebook { Rule, Rulebook }
 
 const no_rule = "No rule that you both know applies."
 pub const nothing_at_stake = "Nothing is at stake."
+pub const no_repeat = "No repeat would turn it now."
 
 table to_challenger(outcome: Outcome, other: Str) -> Text {
   :tagged     | _ => "You tag {other}! You're not It any more, and you run for it."
@@ -39,6 +41,16 @@ table prediction(is_challenger: Bool, outcome: Outcome, other: Str) -> Text {
 
 pub fn predict(ahead: Forecast, other: Str) -> Text {
   prediction(ahead.is_challenger, ahead.verdict.outcome, other)
+}
+
+// Only a forecast that goes against its reader is followed by advice.
+pub fn recommend(advice: Advice) -> Text? {
+  match advice {
+    :repeat(best) =>
+      "To turn it: repeat {best.number} ({playground.breath_needed(best.terms)} breath)."
+    :hopeless => no_repeat
+    :nothing_at_stake | :not_needed => none
+  }
 }
 
 // Onlookers see what changes hands. Only a shout teaches them a rule.

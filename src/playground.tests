@@ -940,6 +940,7 @@ test "ask counts who has heard what, and explains the forecast by the asker's ow
       {reason}
       Bob hasn't heard rule 4, "nobody running can tag".
       Bob hasn't heard rule 3, "anyone on the grass and standing still is safe".
+    To turn it: repeat 4 (40 breath).
     """
   expect game.read(bob) == ""
   expect game.say(bob, "ask") == """
@@ -961,6 +962,7 @@ test "a bare ask picks the nearest child with something at stake, and then goes 
     Rules you've both heard: 0. Only you: 0. Only Cat: 0.
     Cat would take the ball.
       No rule that you both know applies.
+    No repeat would turn it now.
     """
   expect game.say(ann, "ask eve")
     == "Rules you've both heard: 0. Only you: 0. Only Eve: 0.\nNothing is at stake."
@@ -977,4 +979,63 @@ test "ask reaches another child at the edge of earshot, and nobody else" {
   expect game.say(ann, "ask bob") == "Bob is too far off."
   expect game.say(ann, "ask") == "Nothing is at stake with anyone in earshot."
   expect game.say(ann, each("ask ann", "ask zorro")) == "Nobody else here is called that."
+}
+
+test "advice allows for what the repeat costs, and for being left out of breath" {
+  (breath, advice) = each(
+    (70, "To turn it: repeat 2 (40 breath)."),
+    (69, "No repeat would turn it now."),
+    (39, "No repeat would turn it now."),
+  )
+  var (game, ann, bob) = stand_off()
+  game.teach([ann, bob], "anyone out of breath is not safe unless hopping")
+  game.teach([ann], "anyone on the grass is safe")
+  game.children[0].spend_breath(100 - breath)
+  expect game.say(ann, "ask bob").lines().last() == advice
+}
+
+test "a repeat may turn a meeting just by using up breath, down to the last of it" {
+  (breath, advice) = each(
+    (70, "No repeat would turn it now."),
+    (60, "To turn it: repeat 1 (40 breath)."),
+    (59, "To turn it: repeat 2 (30 breath)."),
+    (30, "To turn it: repeat 2 (30 breath)."),
+  )
+  var (game, ann, bob) = stand_off()
+  game.teach([ann, bob], "anyone out of breath is safe")
+  game.teach([ann, bob], "anyone keeps the ball")
+  game.children[0].spend_breath(100 - breath)
+  expect game.say(ann, "ask bob").lines().last() == advice
+}
+
+test "advice names the cheapest rule that would do, and then the newest" {
+  var (game, ann, bob) = stand_off()
+  for text in [
+    "anyone on the grass is safe",
+    "nobody running can tag",
+    "anyone standing still on the grass is safe",
+    "anyone hopping is safe",
+  ] {
+    game.teach([ann], text)
+  }
+
+  game.teach([bob], "anyone is safe")
+  expect game.say(ann, "ask bob").ends_with("To turn it: repeat 2 (40 breath).")
+}
+
+test "a tag that two rules stop can't be turned by one repeat" {
+  var game = Playground.empty(1)
+  ann = game.put("Ann", Spot { x: 30, y: 14 })
+  bob = game.put("Bob", Spot { x: 33, y: 14 })
+  game.children[0].it_since = 0
+  for text in ["nobody can tag", "anyone is safe"] { game.teach([ann, bob], text) }
+  for text in ["anyone standing still can tag", "anyone on the tarmac is not safe"] {
+    game.teach([ann], text)
+  }
+
+  before = game.say(ann, "ask bob").lines()
+  expect before[1] == "You could not tag Bob." and before.last() == "No repeat would turn it now."
+  _ = game.say(ann, "repeat 3")
+  after = game.say(ann, "ask bob").lines()
+  expect after[1] == "Bob would be safe." and after.last() == "To turn it: repeat 4 (40 breath)."
 }

@@ -98,6 +98,14 @@ pub fn decide(book: Rulebook, dispute: Dispute) -> Ruling {
   }
 }
 
+// What the answer would be if the two children shared one more rule. `situation` is the one that
+// was ruled on.
+pub fn Ruling.answer_with(self, added: Rule, situation: Situation) -> Bool {
+  if added.terms.question != @question or not added.terms.applies_to(situation) { return @answer() }
+  if @winner is some(winner) and strength(winner) > strength(added) { return @answer() }
+  added.terms.answer
+}
+
 // Whatever one child has heard and the other hasn't, it makes no difference to the answer.
 pub proof fn unshared_rules_change_nothing(book: Rulebook, a: Dispute, b: Dispute) {
   require a.question == b.question and a.situation == b.situation

@@ -34,6 +34,7 @@ pub const help = """
   repeat N      pass on a rule that you've heard
   rules [PAGE]  list the rules that you've heard, strongest first
   ask [NAME]    forecast a meeting with a child in earshot, or the nearest with something at stake
+                and see which repeat would turn it your way
   who, quit     see the scores, or go home
   """
 
@@ -131,7 +132,7 @@ pub fn look(game: Playground, viewer: Child) -> Text {
   lines.join("\n")
 }
 
-// Compares what two children have heard, and forecasts their meeting.
+// Compares what two children have heard, forecasts their meeting, and says how to turn it.
 pub fn ask(game: Playground, viewer: Child, other: Child) -> Text {
   (mine, theirs) = (viewer.heard.value, other.heard.value)
   both = mine.count(number => theirs.has(number))
@@ -140,7 +141,12 @@ pub fn ask(game: Playground, viewer: Child, other: Child) -> Text {
   book = game.book.value
   ahead = forecast.between(book, viewer, other) else return "{tally}\n{commentary.nothing_at_stake}"
   details = commentary.details(book, ahead.verdict, viewer, other, ahead.is_challenger)
-  "{tally}\n{commentary.predict(ahead, other.name)}{details}"
+  var text = "{tally}\n{commentary.predict(ahead, other.name)}{details}"
+  if commentary.recommend(forecast.advise(book, viewer, other)) is some(line) {
+    text.add("\n{line}")
+  }
+
+  text
 }
 
 pub fn rules(game: Playground, viewer: Child, page: Int) -> Text {
