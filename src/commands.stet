@@ -1,5 +1,6 @@
 // What each line from a player does.
 import ./child { Child, Id }
+import ./commentary
 import ./forecast
 import ./grammar { Nonsense, Utterance }
 import ./ground { Direction, Place }
@@ -35,6 +36,7 @@ pub fn run(edit game: Playground, id: Id, line: Str) {
     ["shout", ..] => shout(edit game, id, words[1..].join(" "))
     ["repeat", number] => repeat(edit game, id, number)
     ["ask"] | ["ask", _] => ask(game, id, words.get(1))
+    ["insist"] | ["insist", _] => insist(edit game, id, words.get(1))
     ["stop"] => {
       game.give_order(id, :stay)
       game.set_hopping(id, false)
@@ -172,4 +174,14 @@ fn pick_in_earshot(game: Playground, me: Child, name: Str?) -> Child fails Refus
 fn ask(game: Playground, id: Id, name: Str?) -> Text {
   other = pick_in_earshot(game, game.child(id), name) catch refusal { return refusal.line }
   views.ask(game, game.child(id), other)
+}
+
+fn insist(edit game: Playground, id: Id, name: Str?) -> Text {
+  other = pick_in_earshot(game, game.child(id), name) catch refusal { return refusal.line }
+  match forecast.advise(game.book.value, game.child(id), other) {
+    :repeat(best) => call_out(edit game, id, best.utterance())
+    :not_needed => "That would go your way already."
+    :nothing_at_stake => commentary.nothing_at_stake
+    :hopeless => commentary.no_repeat
+  }
 }

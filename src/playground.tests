@@ -971,14 +971,16 @@ test "a bare ask picks the nearest child with something at stake, and then goes 
     .has("  Eve, 1 step east: on the tarmac, standing still, holding a ball")
 }
 
-test "ask reaches another child at the edge of earshot, and nobody else" {
+test "ask and insist reach another child at the edge of earshot, and nobody else" {
   var (game, ann, _) = stand_off()
   game.children[1].spot.x = 29
   expect game.say(ann, each("ask bob", "ask")).lines()[1] == "Bob would tag you."
+  expect game.say(ann, each("insist bob", "insist")) == "No repeat would turn it now."
   game.children[1].spot.x = 30
-  expect game.say(ann, "ask bob") == "Bob is too far off."
-  expect game.say(ann, "ask") == "Nothing is at stake with anyone in earshot."
-  expect game.say(ann, each("ask ann", "ask zorro")) == "Nobody else here is called that."
+  verb = each("ask", "insist")
+  expect game.say(ann, "{verb} bob") == "Bob is too far off."
+  expect game.say(ann, verb) == "Nothing is at stake with anyone in earshot."
+  expect game.say(ann, "{verb} {each("ann", "zorro")}") == "Nobody else here is called that."
 }
 
 test "advice allows for what the repeat costs, and for being left out of breath" {
@@ -1038,4 +1040,27 @@ test "a tag that two rules stop can't be turned by one repeat" {
   _ = game.say(ann, "repeat 3")
   after = game.say(ann, "ask bob").lines()
   expect after[1] == "Bob would be safe." and after.last() == "To turn it: repeat 4 (40 breath)."
+}
+
+test "insist makes the advised repeat, and then has no more to do" {
+  var (game, ann, bob) = uneven_stand_off()
+  expect game.say(ann, each("insist", "insist bob"))
+    == `You repeat rule 4, "nobody running can tag". It's news to Bob. Breath: 60.`
+  expect game.read(bob) == `Ann repeats rule 4, "nobody running can tag".`
+  expect game.say(ann, "look").lines().last()
+    == "  Bob, 5 steps east: It, on the tarmac, running. Bob could not tag you."
+  expect game.say(ann, "insist") == "That would go your way already."
+  expect game.child(ann).breath == 60
+}
+
+test "with no repeat to make, insist costs nothing and teaches nothing" {
+  var (game, ann, bob) = stand_off()
+  game.teach([ann, bob], "anyone out of breath is not safe unless hopping")
+  game.teach([ann], "anyone on the grass is safe")
+  breath = each(69, 39)
+  game.children[0].spend_breath(100 - breath)
+  expect game.say(ann, "insist") == "No repeat would turn it now."
+  game.children[1].it_since = none
+  expect game.say(ann, "insist bob") == "Nothing is at stake."
+  expect game.child(ann).breath == breath and not game.child(bob).knows(2)
 }

@@ -23,19 +23,20 @@ pub fn welcome(name: Str) -> Text {
 }
 
 pub const help = """
-  look, map     see who's near you and how meeting them would go, or the whole playground
-  go WHERE      run north, se and so on, or to a place on the map
-  fetch, drop   get the nearest ball and carry it to its goal, or let go of it
-  chase [NAME]  run after a child, to tag them if you're It, or to take their ball
-  flee          run from It whenever It is near
-  hop, run      hop at half speed, or stop hopping
-  stop          stand still, which gets your breath back fastest
-  shout RULE    teach a rule to everyone within {playground.earshot} steps (`words` says how)
-  repeat N      pass on a rule that you've heard
-  rules [PAGE]  list the rules that you've heard, strongest first
-  ask [NAME]    forecast a meeting with a child in earshot, or the nearest with something at stake
-                and see which repeat would turn it your way
-  who, quit     see the scores, or go home
+  look, map      see who's near you and how meeting them would go, or the whole playground
+  go WHERE       run north, se and so on, or to a place on the map
+  fetch, drop    get the nearest ball and carry it to its goal, or let go of it
+  chase [NAME]   run after a child, to tag them if you're It, or to take their ball
+  flee           run from It whenever It is near
+  hop, run       hop at half speed, or stop hopping
+  stop           stand still, which gets your breath back fastest
+  shout RULE     teach a rule to everyone within {playground.earshot} steps (`words` says how)
+  repeat N       pass on a rule that you've heard
+  rules [PAGE]   list the rules that you've heard, strongest first
+  ask [NAME]     forecast a meeting with a child in earshot, or the nearest with something at stake,
+                 and see which repeat would turn it your way
+  insist [NAME]  make that repeat at once
+  who, quit      see the scores, or go home
   """
 
 pub fn words() -> Text {
