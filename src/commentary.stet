@@ -53,6 +53,14 @@ pub fn recommend(advice: Advice) -> Text? {
   }
 }
 
+// The forecast and any advice, each on an indented line.
+pub fn outlook(book: Rulebook, reader: Child, other: Child) -> Text {
+  ahead = forecast.between(book, reader, other) else return ""
+  var text = "\n  {predict(ahead, other.name)}"
+  if recommend(forecast.advise(book, reader, other)) is some(line) { text.add("\n  {line}") }
+  text
+}
+
 // Onlookers see what changes hands. Only a shout teaches them a rule.
 pub fn to_onlooker(outcome: Outcome, challenger: Str, defender: Str) -> Text? {
   match outcome {

@@ -1,7 +1,7 @@
 // The meeting that two children would have now, if they were within a step and neither had to wait.
 import ./child { Child }
 import ./encounter { Verdict }
-import ./playground { breath_needed }
+import ./playground { breath_needed, is_in_earshot }
 import ./referee { Dispute, Ruling }
 import ./rule { Question, Situation }
 import ./rulebook { Rule, Rulebook }
@@ -48,9 +48,11 @@ fn list_points(book: Rulebook, me: Child, other: Child, is_out_of_breath: Bool) 
 }
 
 // The challenger gets their way only if every question has its usual answer.
-fn favor_challenger(points: [Point], repeated: Rule) -> Bool {
+fn favor_challenger(points: [Point], repeated: Rule, is_heard: Bool) -> Bool {
   points.all(point => {
-    point.ruling.answer_with(repeated, point.situation) == point.ruling.question.usual_answer
+    ruling = point.ruling
+    answer = if is_heard { ruling.answer_with(repeated, point.situation) } else { ruling.answer() }
+    answer == ruling.question.usual_answer
   })
 }
 
@@ -64,10 +66,13 @@ pub fn advise(book: Rulebook, me: Child, other: Child) -> Advice {
   // they both know may turn it, by leaving me out of breath.
   with_breath = list_points(book, me, other, false)
   without_breath = list_points(book, me, other, true)
+  is_heard = is_in_earshot(me.spot, other.spot)
   turning = book.rules.filter(each => {
     left = me.breath - breath_needed(each.terms)
     points = if left < child.out_of_breath_below { without_breath } else { with_breath }
-    me.knows(each.number) and left >= 0 and favor_challenger(points, each) == ahead.is_challenger
+    me.knows(each.number)
+      and left >= 0
+      and favor_challenger(points, each, is_heard) == ahead.is_challenger
   })
 
   best = turning.min_by(each => (breath_needed(each.terms), -each.number)) else return :hopeless

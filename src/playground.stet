@@ -25,6 +25,7 @@ pub type Playground {
   now: Int = 0,  // in ticks
   next_id: Id = 1,
   meetings: List<Meeting> = [],  // the recent ones
+  warnings: List<Warning> = [],  // those that this tick has yet to give
   notices: List<Notice> = [],
 }
   // No two children have the same id, and none is used again.
@@ -185,5 +186,6 @@ pub fn Playground.tick(edit self) {
     prove @forgets_nothing_of(thought)
   }
 
+  @give_warnings()
   @hold_meetings()
 }

@@ -1064,3 +1064,53 @@ test "with no repeat to make, insist costs nothing and teaches nothing" {
   expect game.say(ann, "insist bob") == "Nothing is at stake."
   expect game.child(ann).breath == breath and not game.child(bob).knows(2)
 }
+
+test "the warning has the forecast and the advice, if It sets off from within earshot" {
+  outlook = "\n  Bob would tag you.\n  To turn it: repeat 4 (40 breath)."
+  (steps, rest_of_it) = each((5, outlook), (7, outlook), (8, ""))
+  var (game, ann, _) = uneven_stand_off(:computer(minute))
+  game.children[1].spot.x = 22 + steps
+  game.wait(1)
+  expect game.read(ann) == "Bob is It, and is after you! ({steps} steps east){rest_of_it}"
+}
+
+test "the warning's forecast goes by the gait that It takes up, and not the one that It had" {
+  (text, forecast_line) = each(
+    ("nobody standing still can tag", "Bob would tag you.\n  No repeat would turn it now."),
+    ("nobody can tag unless hopping", "Bob would tag you.\n  No repeat would turn it now."),
+    ("nobody can tag unless standing still", "Bob could not tag you."),
+  )
+  var (game, ann, bob) = stand_off(:computer(minute))
+  game.teach([ann, bob], text)
+  game.children[1].is_moving = false
+  game.wait(1)
+  expect game.read(ann) == "Bob is It, and is after you! (5 steps east)\n  {forecast_line}"
+}
+
+test "the warning comes before a meeting in the same tick, and agrees with it" {
+  var (game, ann, bob) = stand_off(:computer(minute))
+  game.teach([ann, bob], "anyone standing still is safe")
+  game.children[1].spot.x = 25
+  game.children.swap(0, 1)  // Bob sets off while Ann is still safe.
+  _ = game.say(ann, "east")
+  game.wait(1)
+  lines = game.read(ann).lines()
+  expect lines[..2] == ["Bob is It, and is after you! (3 steps east)", "  Bob would tag you."]
+  expect lines[3].starts_with("Bob tags you.")
+}
+
+test "the warning doesn't advise a repeat that It has dropped too far behind to hear" {
+  var (game, ann, bob) = stand_off(:computer(minute))
+  game.teach([ann], "anyone is safe")
+  game.children[1].spot.x = 29
+  game.children[1].become_it(0)
+  game.children.swap(0, 1)
+  _ = game.say(ann, "west")
+  game.wait(1)
+  expect game.child(ann).spot.steps_to(game.child(bob).spot) == 8
+  expect game.read(ann) == """
+    Bob is It, and is after you! (7 steps east)
+      Bob would tag you.
+      No repeat would turn it now.
+    """
+}
