@@ -5,9 +5,11 @@ import ./forecast
 import ./grammar { Nonsense, Utterance }
 import ./ground { Direction, Place }
 import ./playground { Playground }
+import ./rulebook { Rule }
 import ./views
 
 const unknown_name = "Nobody else here is called that."
+const unheard_rule = "You haven't heard a rule with that number. Try `rules`."
 
 // Does what a line asks, and tells the player how that went. The line is in lower case.
 pub fn run(edit game: Playground, id: Id, line: Str) {
@@ -37,6 +39,7 @@ pub fn run(edit game: Playground, id: Id, line: Str) {
     ["repeat", number] => repeat(edit game, id, number)
     ["ask"] | ["ask", _] => ask(game, id, words.get(1))
     ["insist"] | ["insist", _] => insist(edit game, id, words.get(1))
+    ["trace", ..] => trace_rule(game, id, words[1..].join(" "))
     ["stop"] => {
       game.give_order(id, :stay)
       game.set_hopping(id, false)
@@ -119,14 +122,23 @@ fn explain(nonsense: Nonsense) -> Text {
   }
 }
 
+fn find_heard_rule(game: Playground, id: Id, word: Str) -> Rule? {
+  game.book.rules.first_where(
+    each => word.to_int() == each.number and game.child(id).knows(each.number)
+  )
+}
+
+fn trace_rule(game: Playground, id: Id, word: Str) -> Text {
+  known = find_heard_rule(game, id, word) else return unheard_rule
+  views.spread_of(game, game.child(id), known)
+}
+
 fn repeat(edit game: Playground, id: Id, word: Str) -> Text {
   claim every player in (old game).children {
     if player.id == id { game.has_only_retold(old game, player) }
   }
 
-  known = game.book.rules.first_where(
-    each => word.to_int() == each.number and game.child(id).knows(each.number)
-  ) else return "You haven't heard a rule with that number. Try `rules`."
+  known = find_heard_rule(game, id, word) else return unheard_rule
   call_out(edit game, id, known.utterance())
 }
 

@@ -1114,3 +1114,42 @@ test "the warning doesn't advise a repeat that It has dropped too far behind to 
       No repeat would turn it now.
     """
 }
+
+test "trace shows who has heard a rule at each place, and shows its author where it has scored" {
+  var game = Playground.empty(1)
+  ann = game.put("Ann", Place.meadow.middle())
+  _ = game.say(ann, "shout anyone is safe")
+  bob = game.put("Bob", Place.lawn.middle())
+  dan = game.put("Dan", Place.lawn.middle())
+  game.teach([bob, dan], "anyone is safe")
+  game.children[1].it_since = 0
+  for place in [Place.lawn, Place.meadow] {
+    for edit one in game.children[1..] { one.spot = place.middle() }
+    game.wait(ticks_between_meetings)
+  }
+
+  game.children[2].spot = Place.gate.middle()
+  cat = game.put("Cat", Place.meadow.middle())
+  _ = game.put("Eve", Spot { x: 39, y: 30 })  // She's only near the gate.
+  _ = game.take_notices()
+  expected = """
+    Heard by 3 of 5 children: rule 1, "anyone is safe".
+      meadow: 2 of 3 (scored)
+      lawn: 0 of 0 (scored)
+      sandpit: 0 of 0
+      dunes: 0 of 0
+      yard: 0 of 0
+      slide: 0 of 0
+      castle: 0 of 0
+      gate: 1 of 2
+      orchard: 0 of 0
+    """
+  expect game.say(ann, "trace 1") == expected
+  expect game.say(bob, "trace 1") == expected.replace(" (scored)", "")
+  for (id, line) in [(cat, "trace 1"), (ann, "trace 99"), (ann, "trace x"), (ann, "trace")] {
+    expect game.say(id, line) == "You haven't heard a rule with that number. Try `rules`."
+  }
+
+  _ = game.say(ann, "shout anyone can tag")
+  expect not game.say(ann, "trace 2").contains("scored")
+}

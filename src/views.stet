@@ -6,6 +6,7 @@ import ./ground { Place, Spot }
 import ./playground { Playground }
 import ./referee
 import ./rule { Fact, Question, Surface }
+import ./rulebook { Rule }
 
 const rules_per_page = 15
 
@@ -33,6 +34,7 @@ pub const help = """
   shout RULE     teach a rule to everyone within {playground.earshot} steps (`words` says how)
   repeat N       pass on a rule that you've heard
   rules [PAGE]   list the rules that you've heard, strongest first
+  trace N        see how many children have heard a rule at each place, and where yours has scored
   ask [NAME]     forecast a meeting with a child in earshot, or the nearest with something at stake,
                  and see which repeat would turn it your way
   insist [NAME]  make that repeat at once
@@ -168,6 +170,22 @@ pub fn rules(game: Playground, viewer: Child, page: Int) -> Text {
       each => "  {each.number}. {each.wording}{if each.author == viewer.id { " (yours)" } else { "" }}"
     )
   "The rules you've heard, strongest first (page {page} of {pages}):\n{shown.join("\n")}"
+}
+
+// Shows how far a rule has got.
+pub fn spread_of(game: Playground, viewer: Child, traced: Rule) -> Text {
+  var text = "Heard by {share_who_know(game.children, traced)} children: {traced.quoted()}."
+  for place in Place.all {
+    there = game.children.filter(each => each.spot.nearest_place() == place)
+    text.add("\n  {place.name}: {share_who_know(there, traced)}")
+    if viewer.conquests.value.has((traced.number, place)) { text.add(" (scored)") }
+  }
+
+  text
+}
+
+fn share_who_know(children: [Child], traced: Rule) -> Text {
+  "{children.count(each => each.knows(traced.number))} of {children.size}"
 }
 
 pub fn scores(game: Playground) -> Text {
