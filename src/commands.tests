@@ -10,13 +10,14 @@ type Step =
   | come_or_go(Seat)
   | shout(Seat, subject: Fact?, effect: Effect, exception: Fact?)
   | repeat(Seat, u8)
+  | trace_rule(Seat, u8)
   | chase_neighbor(Seat)
   | walk(Seat, Place)
   | simple(Seat, Verb)
   | type_anything(Seat, Text)
   | wait(Ticks)
 
-type Verb = chase | flee | fetch | drop | hop | run | stop | look | rules | who
+type Verb = chase | flee | fetch | drop | hop | run | stop | look | rules | who | ask | insist
 
 table Effect | words: Str {
   safe       | "is safe"
@@ -39,7 +40,15 @@ type Game {
 }
 
 fn Game.enter(edit self, seat: Seat, line: Str) {
-  if @seats[seat] is some(id) { run(edit @ground, id, line) }
+  id = @seats[seat] else return
+  before = copy @ground
+  run(edit @ground, id, line)
+  if line.words().first() is some("ask" | "look" | "trace") {
+    var after = copy @ground
+    expect after.take_notices().map(notice => notice.to) == [id]
+    expect after.children == before.children and after.book == before.book
+    expect after.loose_balls == before.loose_balls
+  }
 }
 
 fn Game.play(edit self, step: Step) {
@@ -54,6 +63,7 @@ fn Game.play(edit self, step: Step) {
       @enter(seat, "shout anyone {subject?.words else ""} {effect.words} {unless}")
     }
     :repeat(seat, number) => @enter(seat, "repeat {number % 8}")
+    :trace_rule(seat, number) => @enter(seat, "trace {number % 8}")
     :chase_neighbor(seat) => @enter(seat, "chase {names[(seat + 1) % 3]}")
     :walk(seat, place) => @enter(seat, "go {place.name}")
     :simple(seat, verb) => @enter(seat, verb.name)
@@ -105,6 +115,10 @@ fn Game.check(edit self) {
     reader = @ground.child(notice.to)
     expect reader.mind == :player
     expect notice.line.bytes.all(byte => byte is '\n' | ' '..='~')
+    if notice.line.cut_text("To turn it: repeat ").1 is some(advice) {
+      expect advice.cut(' ').0.to_int() is some(advised) and reader.knows(advised)
+    }
+
     for (number, wording) in quotations(notice.line) {
       expect reader.knows(number)
       shown.add((reader.id, number))

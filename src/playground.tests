@@ -1153,3 +1153,156 @@ test "trace shows who has heard a rule at each place, and shows its author where
   _ = game.say(ann, "shout anyone can tag")
   expect not game.say(ann, "trace 2").contains("scored")
 }
+
+type Role = empty_handed | carrier | chaser | chaser_with_ball
+type Audience = ann | bob | both
+type Stance { role: Role, is_on_grass: Bool, gait: Gait, breath: child.Breath }
+
+// A rule is drawn to fit one of the two children, or few would apply. Its condition on
+// breath may go either way, since a repeat can change that.
+type Lesson {
+  audience: Audience,
+  question: Question,
+  answer: Bool,
+  is_about_ann: Bool,
+  asks_surface: Bool,
+  asks_gait: Bool,
+  when_out_of_breath: Bool?,
+}
+
+// Ann and Bob, who are within a step of each other at the edge of the meadow.
+fn draw_scene(stances: [Stance; 2], lessons: [Lesson]) -> (Playground, Id, Id) {
+  var game = Playground.empty(1)
+  for at, stance in stances {
+    _ = game.put(["Ann", "Bob"][at], Spot { x: if stance.is_on_grass { 24 } else { 25 }, y: 7 })
+    edit one = game.children[at]
+    if stance.role is :chaser | :chaser_with_ball { one.it_since = 0 }
+    if stance.role is :carrier | :chaser_with_ball { one.ball = Ball { goal: :yard } }
+    one.is_moving = stance.gait == :running
+    one.is_hopping = stance.gait == :hopping
+    one.spend_breath(100 - stance.breath)
+  }
+
+  (ann, bob) = (game.children[0].id, game.children[1].id)
+  for lesson in lessons {
+    situation = game.child(if lesson.is_about_ann { ann } else { bob }).situation()
+    shown = Fact.all.filter(fact => situation.shows(fact))
+    var conditions = List<Condition>()
+    if lesson.asks_surface { conditions.push(Condition { fact: shown[0], is_true: true }) }
+    if lesson.asks_gait { conditions.push(Condition { fact: shown[1], is_true: true }) }
+    if lesson.when_out_of_breath is some(is_true) {
+      conditions.push(Condition { fact: :out_of_breath, is_true })
+    }
+
+    hearers: List<Id> = match lesson.audience {
+      :ann => [ann]
+      :bob => [bob]
+      :both => [ann, bob]
+    }
+
+    game.teach(hearers, grammar.utter(Terms(lesson.question, lesson.answer, conditions)).wording)
+  }
+
+  (game, ann, bob)
+}
+
+// How the meeting went for Ann: whether it went her way, and the lines that she was given.
+type Played { went_her_way: Bool, lines: List<Text> }
+
+// Has Ann and Bob really meet. Returns none if nothing comes of their being together.
+fn play_out(take game: Playground) -> Played? {
+  ann = copy game.children[0]
+  _ = game.take_notices()
+  game.hold_meetings()
+  lines = game.read(ann.id).lines().map(line => "{line}")
+  if lines.is_empty() { return none }
+  after = game.child(ann.id)
+  is_tag = game.children.any(one => one.is_it())
+  Played { went_her_way: if is_tag { not after.is_it() } else { after.ball is not none }, lines }
+}
+
+table foretold(headline: Str) -> Str {
+  "You tag Bob! You're not It any more, and you run for it." => "You would tag Bob."
+  "You catch Bob, but you cannot tag."         => "You could not tag Bob."
+  "You catch Bob, who is safe."                => "Bob would be safe."
+  "You take Bob's ball!"                       => "You would take the ball."
+  "You grab for Bob's ball, but Bob keeps it." => "Bob would keep the ball."
+  "Bob tags you. You're It! Count to three, then `chase` somebody." => "Bob would tag you."
+  "Bob catches you, but cannot tag."           => "Bob could not tag you."
+  "Bob catches you, but you're safe."          => "You would be safe."
+  "Bob takes your ball!"                       => "Bob would take the ball."
+  "Bob grabs for your ball, but you keep it."  => "You would keep the ball."
+  else                                         => "That's no headline."
+}
+
+// Really repeats each rule and then meets. Returns the number and cost of the best that worked.
+fn best_repeat(game: Playground, ann: Id) -> (Number, Int)? {
+  var best: (Number, Int)? = none
+  for number in 1..game.book.next_number {
+    var trial = copy game
+    if not trial.say(ann, "repeat {number}").starts_with("You repeat") { continue }
+    cost = game.child(ann).breath - trial.child(ann).breath
+    if play_out(trial)?.went_her_way == true and cost <= (best?.1 else cost) {
+      best = (number, cost)
+    }
+  }
+
+  best
+}
+
+test "ask and insist agree with really meeting, and with really trying every repeat" (
+  stances: [Stance; 2],
+  lessons: [Lesson; 12],
+) {
+  var (game, ann, _) = draw_scene(stances, lessons)
+  answer = game.say(ann, "ask bob").lines()[1..].join("\n")
+  played = play_out(game) else {
+    expect answer == "Nothing is at stake."
+    return
+  }
+
+  var expected: List<Text> = [foretold(played.lines[0])]
+  expected += played.lines.filter(line => line.starts_with("  "))
+  var advised = copy game
+  if not played.went_her_way {
+    if best_repeat(game, ann) is some((number, cost)) {
+      expected.push("To turn it: repeat {number} ({cost} breath).")
+      commands.run(edit advised, ann, "repeat {number}")
+    } else {
+      expected.push("No repeat would turn it now.")
+      advised.tell(ann, "No repeat would turn it now.")
+    }
+  } else {
+    advised.tell(ann, "That would go your way already.")
+  }
+
+  expect answer == expected.join("\n")
+  commands.run(edit game, ann, "insist")
+  expect (game.children, game.book, game.notices)
+    == (advised.children, advised.book, advised.notices)
+}
+
+test "a rule that only the other child has heard changes nothing but ask's count of them" (
+  stances: [Stance; 2],
+  lessons: [Lesson; 12],
+) {
+  var (game, ann, bob) = draw_scene(stances, lessons.filter(lesson => lesson.audience != :bob))
+  var secretive = copy game
+  for question in Question.all {
+    for answer in [true, false] {
+      situation = game.child(if stances[0].breath % 2 == 0 { ann } else { bob }).situation()
+      conditions = Fact.all.filter(fact => situation.shows(fact))
+      terms = Terms(question, answer, conditions.map(fact => Condition { fact, is_true: true }))
+      if terms.flaw() is none and game.book.equivalent_of(terms) is none {
+        secretive.teach([bob], grammar.utter(terms).wording)
+      }
+    }
+  }
+
+  secret = game.book.next_number
+  for line in ["ask bob", "look", "trace {secret}", "insist bob"] {
+    (plain, seen) = (game.say(ann, line), secretive.say(ann, line))
+    expect seen.lines().map(each => each.cut_text("Only Bob: ").0)
+      == plain.lines().map(each => each.cut_text("Only Bob: ").0)
+  }
+}
