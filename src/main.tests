@@ -216,6 +216,26 @@ test "players who shout the same rule at once make just one rule" {
   })
 }
 
+test "players who ask, insist and trace at once each get their own answers, and no others" {
+  with_server(() => {
+    names = ["ann", "bob", "cat"]
+    for name in names { join(name) }
+    rest("ann", 30)
+    shouted = send("ann", "shout anyone can tag\n").cut_text("You shout rule ").1 else ""
+    number = shouted.cut(',').0
+    replies = simulate(only: [], () => tasks.map_index(3, i => {
+      next = names[(i + 1) % 3]
+      send(names[i], "ask {next}\ninsist {next}\ntrace {number}\n") + send(names[i], "")
+    }))
+
+    for i, reply in replies {
+      expect reply.count("Rules you've both heard") == 1 and reply.count("Heard by") == 1
+      expect reply.contains(["Only Bob:", "Only Cat:", "Only Ann:"][i])
+      expect reply.count("Nothing is at stake.") == 2
+    }
+  })
+}
+
 test "a shutdown says goodbye, and doesn't wait for a player" {
   with_server(() => {
     join("ann")

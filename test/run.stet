@@ -52,13 +52,17 @@ fn main() {
   wording = "everybody who is not on the climbing frame and not on the tarmac and not on the grass "
     + "must hand over the ball while not standing still unless hopping or out of breath"
   clients[0].add("shout {wording}\n".bytes)
-  for client in clients { _ = read_until(client, "\"{wording}\"") }
+  quotation = ", \"{wording}\""
+  heard = clients.map(client => read_until(client, quotation))
+  number = heard[0].cut_text(quotation).0.words().last() else panic("the rule has no number")
 
-  for client in clients { client.add("map\nlook\nwho\nrules\nfetch\nhelp\n".bytes) }
-  for client in clients {
+  requests = "map\nlook\nwho\nrules\nask playeraa\nask\ninsist\ntrace {number}\nfetch\nhelp\n"
+  for client in clients { client.add(requests.bytes) }
+  for seat, client in clients {
     replies = read_until(client, "see the scores, or go home")
-    if not replies.contains("Playerjj") or not replies.contains(". {wording}") {
-      panic("a reply is missing")
+    asked = if seat == 0 { "Nobody else here is called that." } else { "Only Playeraa: " }
+    for part in ["Playerjj", ". {wording}", asked, "children: rule {number}{quotation}"] {
+      if not replies.contains(part) { panic("the reply with \"{part}\" is missing") }
     }
   }
 
