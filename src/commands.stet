@@ -13,6 +13,10 @@ const unheard_rule = "You haven't heard a rule with that number. Try `rules`."
 
 // Does what a line asks, and tells the player how that went. The line is in lower case.
 pub fn run(edit game: Playground, id: Id, line: Str) {
+  claim if line.words().list() is ["ask" | "look" | "l" | "trace", ..] {
+    game.has_only_told(old game, id)
+  }
+
   words = line.words().list()
   reply: Text = match words {
     [] => return
@@ -139,6 +143,15 @@ fn repeat(edit game: Playground, id: Id, word: Str) -> Text {
   }
 
   known = find_heard_rule(game, id, word) else return unheard_rule
+  pass_on(edit game, id, known)
+}
+
+fn pass_on(edit game: Playground, id: Id, known: Rule) -> Text {
+  proved require game.book.rules.has(known)
+  claim every player in (old game).children {
+    if player.id == id and player.knows(known.number) { game.has_only_retold(old game, player) }
+  }
+
   call_out(edit game, id, known.utterance())
 }
 
@@ -189,9 +202,13 @@ fn ask(game: Playground, id: Id, name: Str?) -> Text {
 }
 
 fn insist(edit game: Playground, id: Id, name: Str?) -> Text {
+  claim every player in (old game).children {
+    if player.id == id { game.has_only_retold(old game, player) }
+  }
+
   other = pick_in_earshot(game, game.child(id), name) catch refusal { return refusal.line }
   match forecast.advise(game.book.value, game.child(id), other) {
-    :repeat(best) => call_out(edit game, id, best.utterance())
+    :repeat(best) => pass_on(edit game, id, best)
     :not_needed => "That would go your way already."
     :nothing_at_stake => commentary.nothing_at_stake
     :hopeless => commentary.no_repeat

@@ -21,7 +21,7 @@ pub fn wants_something(challenger: Child, defender: Child) -> Bool {
     and (challenger.is_it() or (challenger.ball is none and defender.ball is not none))
 }
 
-fn dispute(question: Question, about: Child, other: Child) -> Dispute {
+pub fn dispute(question: Question, about: Child, other: Child) -> Dispute {
   claim result.question == question and result.situation == about.situation()
   claim every number: Number {
     (result.heard.has(number) and result.other_heard.has(number))
@@ -48,7 +48,7 @@ pub fn expected_by(
 }
 
 // A rule that gives this answer prevails between the two children.
-spec fn is_ruled(
+pub spec fn is_ruled(
   book: Rulebook,
   question: Question,
   answer: Bool,
@@ -64,7 +64,7 @@ spec fn share_no_rule(book: Rulebook, a: Child, b: Child) -> Bool {
   every each in book.rules { not (a.knows(each.number) and b.knows(each.number)) }
 }
 
-spec fn cites_only_shared_rules(verdict: Verdict, a: Child, b: Child) -> Bool {
+pub spec fn cites_only_shared_rules(verdict: Verdict, a: Child, b: Child) -> Bool {
   every ruling in verdict.rulings {
     (if ruling.winner is some(each) { a.knows(each.number) and b.knows(each.number) })
       and (if ruling.loser is some(each) { a.knows(each.number) and b.knows(each.number) })
@@ -102,6 +102,16 @@ pub spec fn settles(verdict: Verdict, book: Rulebook, challenger: Child, defende
     settles_tag(verdict, book, challenger, defender)
   } else {
     settles_snatch(verdict, book, challenger, defender)
+  }
+}
+
+// The rules that both children know let the challenger have the tag, or the ball.
+pub spec fn would_succeed(book: Rulebook, challenger: Child, defender: Child) -> Bool {
+  if challenger.is_it() {
+    not is_ruled(book, :can_tag, false, challenger, defender)
+      and not is_ruled(book, :is_safe, true, defender, challenger)
+  } else {
+    not is_ruled(book, :keeps_ball, true, defender, challenger)
   }
 }
 

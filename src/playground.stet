@@ -6,6 +6,7 @@ import random
 import ./child { Ball, Child, Id, Mind, Name, Order }
 import ./commentary
 import ./encounter { Outcome, Verdict }
+import ./forecast
 import ./grammar { Utterance }
 import ./ground { Direction, Place, Spot }
 import ./referee { Ruling }
@@ -125,6 +126,12 @@ pub fn Playground.take_notices(edit self) -> List<Notice> { replace(edit @notice
 
 pub fn Playground.tell(edit self, id: Id, line: Str) {
   if @child(id).mind == :player { @notices.push(Notice { to: id, line }) }
+}
+
+// Nothing has changed, except that this child may have more to read.
+pub spec fn Playground.has_only_told(self, earlier: Playground, id: Id) -> Bool {
+  identical(self, Playground { ..earlier, notices: @notices })
+    and every i in earlier.notices.size..@notices.size { @notices[i].to == id }
 }
 
 fn Playground.has_name(self, name: Str) -> Bool { @children.any(each => each.name == name) }

@@ -106,6 +106,19 @@ pub fn Ruling.answer_with(self, added: Rule, situation: Situation) -> Bool {
   added.terms.answer
 }
 
+// `answer_with` gives what deciding the dispute again would.
+pub proof fn one_more_shared_rule(book: Rulebook, before: Dispute, after: Dispute, added: Rule) {
+  require book.rules.has(added)
+  require before.question == after.question and before.situation == after.situation
+  require every each in book.rules {
+    (after.heard.has(each.number) and after.other_heard.has(each.number))
+      == ((before.heard.has(each.number) and before.other_heard.has(each.number))
+        or each.number == added.number)
+  }
+
+  claim decide(book, after).answer() == decide(book, before).answer_with(added, before.situation)
+}
+
 // Whatever one child has heard and the other hasn't, it makes no difference to the answer.
 pub proof fn unshared_rules_change_nothing(book: Rulebook, a: Dispute, b: Dispute) {
   require a.question == b.question and a.situation == b.situation

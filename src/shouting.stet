@@ -12,7 +12,7 @@ pub fn is_in_earshot(a: Spot, b: Spot) -> Bool {
 // A rule can't have more than seven conditions without padding, so a full breath is enough for any.
 pub fn breath_needed(terms: Terms) -> Size { 30 + 10 * terms.conditions.size }
 
-spec fn price(terms: Terms) -> Int { 30 + 10 * terms.conditions.size }
+pub spec fn price(terms: Terms) -> Int { 30 + 10 * terms.conditions.size }
 
 pub data TooLittleBreath { needed: Int, left: Int }
 
@@ -107,6 +107,13 @@ fn Playground.spread(edit self, at: Int, said: Utterance) -> Shout fails TooLitt
       if one.knows(result.rule.number) and not (old @children)[i].knows(result.rule.number) {
         result.learners.has(one.id)
       }
+    }
+  }
+
+  // A repeat leaves the shouter and each other child as advice supposes that it will.
+  claim if succeeds and shouter.knows(result.rule.number) {
+    every i, was in old @children {
+      i == at or forecast.repeat_leaves(result.rule, shouter, was, @children[at], @children[i])
     }
   }
 
