@@ -238,9 +238,6 @@ proof fn points_foresee(
       is_in_earshot(me.spot, other.spot),
     ) == challenges(me, other))
 
-  prove paid.situation() == Situation { ..me.situation(), is_out_of_breath: paid.breath < 30 }
-  prove told.situation() == other.situation()
-
   if me.is_it() or other.is_it() {
     point_foresees(book, repeated, me, other, paid, told, :can_tag, me.is_it())
     point_foresees(book, repeated, me, other, paid, told, :is_safe, other.is_it())
