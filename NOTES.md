@@ -1,7 +1,10 @@
 # Notes
 
 ## Open questions about the spec
-None.
+- Should an advised repeat be held back when it's news to nobody? Advice may name a rule that everyone
+  in earshot has heard, because paying for it leaves me out of breath and that turns the meeting.
+  Holding it back would break rule 10, so for now it's made and paid for, whether or not I asked. To
+  hold back those too, `ask`, `insist` and the warning would have to stop offering them.
 
 ## Rules that must always hold
 1. Nobody is bound by a rule they haven't heard. A meeting is settled only by rules that both
@@ -21,6 +24,9 @@ None.
 11. No forecast, advice or trace shows me the number or words of a rule that I haven't heard, and no
     such rule shapes a forecast or advice.
 12. `ask`, `look` and `trace` change nothing in the game, and nobody else is told of them.
+13. A repeat that's held back changes nothing in the game, and nobody else is told of it.
+14. A shout or repeat that would teach somebody, even if that's only me, is never held back, and
+    costs its usual breath.
 
 ## Other rules
 - A name is 2 to 12 letters, in any case, and can't be one that a child on the playground has.
@@ -42,6 +48,10 @@ None.
   it. Two rules are the same if they say the same thing about exactly the same children.
 - A repeat costs as much breath as the rule's first shout did, whatever words it's put in. Those who
   knew the rule aren't shown it again.
+- A player's repeat of a rule that they've heard, by `repeat` or `shout`, is held back if it's news
+  to nobody in earshot, however little breath they have. The exception is the very repeat that `ask`
+  would now advise against some child in earshot, or that's advised against the It of a warning with
+  a forecast, until the next tick. Any other is held back, even if it would turn a meeting too.
 - Breath comes back at 6 a second while standing still, and otherwise at 2. A computer-run child
   arrives with all 100.
 - Children never forget. A rule dies out when the last child who knows it leaves, and can then be
