@@ -1236,14 +1236,15 @@ table foretold(headline: Str) -> Str {
 }
 
 // Really repeats each rule and then meets. Returns the number and cost of the best that worked.
+// It shouts directly, so that what it finds doesn't depend on which repeats a command lets through.
 fn best_repeat(game: Playground, ann: Id) -> (Number, Int)? {
   var best: (Number, Int)? = none
-  for number in 1..game.book.next_number {
+  for known in game.book.rules.filter(each => game.child(ann).knows(each.number)) {
     var trial = copy game
-    if not trial.say(ann, "repeat {number}").starts_with("You repeat") { continue }
+    _ = trial.shout(ann, known.utterance()) catch TooLittleBreath(_) { continue }
     cost = game.child(ann).breath - trial.child(ann).breath
     if play_out(trial)?.went_her_way == true and cost <= (best?.1 else cost) {
-      best = (number, cost)
+      best = (known.number, cost)
     }
   }
 
