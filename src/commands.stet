@@ -155,7 +155,19 @@ fn pass_on(edit game: Playground, id: Id, known: Rule) -> Text {
   call_out(edit game, id, known.utterance())
 }
 
+fn save_breath(game: Playground, me: Child, known: Rule) -> Text {
+  if game.children.any(each => each.id != me.id and playground.is_in_earshot(each.spot, me.spot)) {
+    "Everyone in earshot has heard {known.quoted()}, so you save your breath."
+  } else {
+    "Nobody is in earshot, so you save your breath."
+  }
+}
+
 fn call_out(edit game: Playground, id: Id, said: Utterance) -> Text {
+  if game.needless_repeat(game.child(id), said.terms) is some(known) {
+    return save_breath(game, game.child(id), known)
+  }
+
   made = game.shout(id, said) catch e {
     return "That takes {e.needed} breath, and you have {e.left}. Stand still to get it back sooner."
   }

@@ -122,7 +122,7 @@ data Warning { hunter: Id, quarry: Id, bearing: Text, is_near: Bool }
 
 // This waits until everybody has moved, or a forecast could be stale before it was sent.
 fn Playground.give_warnings(edit self) {
-  for warning in replace(edit @warnings, []) {
+  for warning in copy @warnings {
     (hunter, quarry) = (@child(warning.hunter), @child(warning.quarry))
     var line = "{hunter.name} is It, and is after you! ({warning.bearing})"
     if warning.is_near and quarry.mind == :player {
@@ -131,6 +131,11 @@ fn Playground.give_warnings(edit self) {
 
     @tell(warning.quarry, line)
   }
+}
+
+// The latest tick has warned the quarry of this hunter, with a forecast.
+fn Playground.has_just_warned(self, quarry: Id, hunter: Id) -> Bool {
+  @warnings.any(each => each.quarry == quarry and each.hunter == hunter and each.is_near)
 }
 
 fn Playground.play(edit self, at: Int) {

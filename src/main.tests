@@ -212,7 +212,7 @@ test "players who shout the same rule at once make just one rule" {
     }))
 
     expect replies.count(reply => reply.contains("You shout rule")) == 1
-    expect replies.count(reply => reply.contains("You repeat rule")) == 2
+    expect replies.count(reply => reply.contains("Everyone in earshot has heard rule")) == 2
   })
 }
 

@@ -26,7 +26,7 @@ pub type Playground {
   now: Int = 0,  // in ticks
   next_id: Id = 1,
   meetings: List<Meeting> = [],  // the recent ones
-  warnings: List<Warning> = [],  // those that this tick has yet to give
+  warnings: List<Warning> = [],  // those of the latest tick, whose advice is still fresh
   notices: List<Notice> = [],
 }
   // No two children have the same id, and none is used again.
@@ -170,6 +170,7 @@ pub fn Playground.tick(edit self) {
   claim @has_breath_within(old self, 3)
 
   @now += 1
+  @warnings.clear()
   @call_a_child_home()
   @relieve_tired_its()
   spec start = self

@@ -135,8 +135,9 @@ test "other conditions for the same children make a rule no newer, no stronger a
   bob = game.put("Bob", Spot { x: 0, y: 0 })
   _ = game.say(ann, "shout {first}")
   _ = game.read(bob)
+  _ = game.put("Cat", Spot { x: 0, y: 0 })
   expect game.say(bob, "shout {again}")
-    == "You repeat rule 1, \"{first}\". Everyone in earshot knew it. Breath: {breath}."
+    == "You repeat rule 1, \"{first}\". It's news to Cat. Breath: {breath}."
   expect game.book.rules.size == 1
 }
 
@@ -191,6 +192,7 @@ test "a child without the breath can't shout until they've got it back, and is s
   var game = Playground.empty(1)
   ann = game.put("Ann", Spot { x: 0, y: 0 })
   expect game.say(ann, "shout anyone on the grass is safe unless holding a ball").ends_with("50.")
+  _ = game.put("Bob", Spot { x: 0, y: 7 })
   expect game.say(ann, "repeat 1").ends_with("Breath: 0.")
   expect game.say(ann, "shout anyone is safe").starts_with("That takes 30 breath, and you have 0.")
   _ = game.say(ann, "east")
@@ -1152,6 +1154,125 @@ test "trace shows who has heard a rule at each place, and shows its author where
 
   _ = game.say(ann, "shout anyone can tag")
   expect not game.say(ann, "trace 2").contains("scored")
+}
+
+const grass_rule = "anyone on the grass is safe"
+
+const all_have_heard =
+  "Everyone in earshot has heard rule 1, \"{grass_rule}\", so you save your breath."
+
+const nobody_is_near = "Nobody is in earshot, so you save your breath."
+
+// Ann, with Bob this many steps east of her. Nothing is at stake.
+fn pair_apart(steps: Int) -> (Playground, Id, Id) {
+  var game = Playground.empty(1)
+  ann = game.put("Ann", Spot { x: 10, y: 10 })
+  bob = game.put("Bob", Spot { x: 10 + steps, y: 10 })
+  (game, ann, bob)
+}
+
+// Types a line that has to get this reply, and to do nothing else.
+fn Playground.expect_only_reply(edit self, id: Id, line: Str, reply: Str) {
+  before = copy self
+  expect @say(id, line) == reply
+  expect (@children, @book, @notices) == (before.children, before.book, before.notices)
+}
+
+test "a repeat that everyone in earshot has heard is held back, in whatever words" {
+  var (game, ann, bob) = pair_apart(3)
+  game.teach([ann, bob], grass_rule)
+  line = each("repeat 1", "shout everybody is safe if on the grass!")
+  game.expect_only_reply(ann, line, all_have_heard)
+  expect game.child(ann).breath == 100 and game.read(bob) == ""
+}
+
+test "a repeat is held back with nobody in earshot, and again once it's no longer news" {
+  var (game, ann, _) = pair_apart(8)
+  game.teach([ann], grass_rule)
+  game.expect_only_reply(ann, each("repeat 1", "shout {grass_rule}"), nobody_is_near)
+  game.children[1].spot.x = 17
+  expect game.say(ann, "repeat 1")
+    == `You repeat rule 1, "anyone on the grass is safe". It's news to Bob. Breath: 60.`
+  game.expect_only_reply(ann, "repeat 1", all_have_heard)
+  expect game.child(ann).breath == 60
+}
+
+test "one child in earshot who hasn't heard a rule is enough, and only then does breath matter" {
+  (breath, reply) = each(
+    (100, `You repeat rule 1, "anyone on the grass is safe". It's news to Cat. Breath: 60.`),
+    (10, "That takes 40 breath, and you have 10. Stand still to get it back sooner."),
+  )
+  var (game, ann, bob) = pair_apart(3)
+  game.teach([ann, bob], grass_rule)
+  game.children[0].spend_breath(100 - breath)
+  _ = game.put("Cat", Spot { x: 10, y: 18 })
+  game.expect_only_reply(ann, "repeat 1", all_have_heard)
+  game.children[2].spot.y = 17
+  expect game.say(ann, "repeat 1") == reply
+}
+
+test "a shout of a rule that the player hasn't heard is made, even with nobody in earshot" {
+  var (game, ann, bob) = pair_apart(20)
+  game.teach([bob], grass_rule)
+  expect game.say(ann, "repeat 1") == "You haven't heard a rule with that number. Try `rules`."
+  expect game.say(ann, "shout anyone on the grass is safe")
+    == `Somebody thought of that first. You repeat rule 1, "anyone on the grass is safe". Nobody is in earshot. Breath: 60.`
+  expect game.say(ann, "shout anyone hopping is safe")
+    == `You shout rule 2, "anyone hopping is safe". Nobody is in earshot. Breath: 20.`
+}
+
+test "a shout that's news only to the shouter is made" {
+  var (game, ann, bob) = pair_apart(3)
+  game.teach([bob], grass_rule)
+  expect game.say(ann, "shout {grass_rule}")
+    == `Somebody thought of that first. You repeat rule 1, "anyone on the grass is safe". Everyone in earshot knew it. Breath: 60.`
+}
+
+// Ann and Bob have heard the same rules. Repeating any would leave her out of breath, and so safe.
+fn breathless_stand_off(bob_mind: Mind = :player) -> (Playground, Id, Id) {
+  var (game, ann, bob) = stand_off(bob_mind)
+  game.teach([ann, bob], "anyone out of breath is safe")
+  game.teach([ann, bob], "anyone keeps the ball")
+  game.children[0].spend_breath(50)
+  (game, ann, bob)
+}
+
+test "an advised repeat is made though it's news to nobody, and no other is" {
+  var (game, ann, _) = breathless_stand_off()
+  expect game.say(ann, "ask").ends_with("To turn it: repeat 2 (30 breath).")
+  game.expect_only_reply(
+    ann,
+    "repeat 1",
+    `Everyone in earshot has heard rule 1, "anyone out of breath is safe", so you save your breath.`,
+  )
+  expect game.say(ann, each("repeat 2", "shout everybody keeps the ball", "insist"))
+    == `You repeat rule 2, "anyone keeps the ball". Everyone in earshot knew it. Breath: 20.`
+  expect game.say(ann, "ask").lines()[1] == "You would be safe."
+  expect game.say(ann, "repeat 2").ends_with("so you save your breath.")
+}
+
+test "advice about a child who isn't the nearest can be taken too" {
+  var (game, ann, _) = breathless_stand_off()
+  cat = game.put("Cat", game.child(ann).spot)
+  game.children[2].ball = Ball { goal: :yard }
+  for number in 1..=2 { game.children[game.position_of(cat)].hear(number) }
+  expect game.say(ann, "ask").ends_with("No repeat would turn it now.")
+  expect game.say(ann, "ask bob").ends_with("To turn it: repeat 2 (30 breath).")
+  expect game.say(ann, "repeat 2").ends_with("Everyone in earshot knew it. Breath: 20.")
+}
+
+test "with It out of earshot, only a warning's fresh advice gets a repeat made" {
+  (steps, ticks, is_made) = each((7, 1, true), (7, 2, false), (8, 1, false))
+  var (game, ann, bob) = breathless_stand_off(:computer(minute))
+  game.children[1].spot.x = 22 + steps
+  game.children[1].become_it(0)
+  game.children.swap(0, 1)
+  _ = game.say(ann, "west")
+  game.wait(ticks)
+  expect game.child(ann).spot.steps_to(game.child(bob).spot) == steps + ticks
+  expect game.read(ann).ends_with("To turn it: repeat 2 (30 breath).") == (steps == 7)
+  made = `You repeat rule 2, "anyone keeps the ball". Nobody is in earshot. Breath: 21.`
+  expect game.say(ann, "repeat 2") == if is_made { made } else { nobody_is_near }
 }
 
 type Role = empty_handed | carrier | chaser | chaser_with_ball

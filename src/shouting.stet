@@ -181,6 +181,26 @@ pub fn Playground.shout(edit self, id: Id, said: Utterance) -> Shout fails TooLi
   shout
 }
 
+// `ask` would advise this repeat, or a warning just has, and its It may now be out of earshot.
+fn Playground.is_advised(self, me: Child, known: Rule) -> Bool {
+  @children.any(other => {
+    (is_in_earshot(other.spot, me.spot) or @has_just_warned(me.id, other.id))
+      and forecast.advise(@book.value, me, other) is :repeat(best)
+      and best.number == known.number
+  })
+}
+
+// Returns the rule that a player's shout would repeat, if they should save their breath instead.
+// Advice has to work, so its repeat is made even if it only serves to leave them out of breath.
+pub fn Playground.needless_repeat(self, me: Child, terms: Terms) -> Rule? {
+  known = try @book.equivalent_of(terms)
+
+  // The player is in their own earshot, so it's news if they haven't heard it themselves.
+  is_news =
+    @children.any(each => is_in_earshot(each.spot, me.spot) and not each.knows(known.number))
+  if is_news or @is_advised(me, known) { none } else { known }
+}
+
 // A rule dies out when the last child who knows it goes home.
 fn Playground.drop_forgotten_rules(edit self) {
   children = @children
