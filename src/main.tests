@@ -216,6 +216,24 @@ test "players who shout the same rule at once make just one rule" {
   })
 }
 
+test "of players who repeat a rule to a newcomer at once, just one pays" {
+  with_server(() => {
+    names = ["ann", "bob"]
+    for name in names { join(name) }
+    rest("bob", 60)
+    shouted = send("ann", "shout anyone can tag\n").cut_text("You shout rule ").1 else ""
+    number = shouted.cut(',').0
+    join("cat")
+    replies = simulate(only: [], () => tasks.map(names, name => {
+      send(name, "repeat {number}\n") + send(name, "")
+    }))
+
+    expect replies.count(reply => reply.contains("You repeat rule {number},")) == 1
+    expect replies.count(reply => reply.contains("so you save your breath.")) == 1
+    expect send("cat", "").count("repeats rule {number},") == 1
+  })
+}
+
 test "players who ask, insist and trace at once each get their own answers, and no others" {
   with_server(() => {
     names = ["ann", "bob", "cat"]

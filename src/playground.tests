@@ -1404,6 +1404,31 @@ test "ask and insist agree with really meeting, and with really trying every rep
     == (advised.children, advised.book, advised.notices)
 }
 
+test "a shout is held back just when really making it would teach nobody, unless it's advised" (
+  stances: [Stance; 2],
+  lessons: [Lesson; 12],
+  is_bob_far: Bool,
+) {
+  var (game, ann, _) = draw_scene(stances, lessons)
+  game.children[1].spot.y += if is_bob_far { 8 } else { 7 }
+  answer = game.say(ann, "ask bob")
+  for going_round in game.book.rules {
+    var trial = copy game
+    rest(edit trial.children[0])
+    would_teach = not trial.shout(ann, going_round.utterance()).learners.is_empty()
+
+    var expected = copy game
+    if would_teach or answer.contains("To turn it: repeat {going_round.number} ") {
+      _ = expected.shout(ann, going_round.utterance()) catch TooLittleBreath(_) {}
+    }
+
+    var actual = copy game
+    _ = actual.say(ann, "shout {going_round.wording}")
+    expect (actual.children, actual.book, actual.notices)
+      == (expected.children, expected.book, expected.notices)
+  }
+}
+
 test "a rule that only the other child has heard changes nothing but ask's count of them" (
   stances: [Stance; 2],
   lessons: [Lesson; 12],
