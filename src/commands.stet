@@ -5,6 +5,7 @@ import ./forecast
 import ./grammar { Nonsense, Utterance }
 import ./ground { Direction, Place }
 import ./playground { Playground }
+import ./rule { mean_the_same }
 import ./rulebook { Rule }
 import ./views
 
@@ -164,6 +165,33 @@ fn save_breath(game: Playground, me: Child, known: Rule) -> Text {
 }
 
 fn call_out(edit game: Playground, id: Id, said: Utterance) -> Text {
+  // A repeat that's held back changes nothing. Anything else goes on to be shouted as it was said.
+  claim every player in (old game).children {
+    if player.id == id {
+      if (old game).is_old_news(player, said.terms) and not (old game).advises(player, said.terms) {
+        identical(game, old game)
+      } else {
+        Playground.shout called
+      }
+    }
+  }
+
+  claim before Playground.shout(_, shouter, words) { shouter == id and words == said }
+  claim Playground.shout.calls.size <= 1
+
+  // Nobody in earshot misses out on a rule, not even the player, unless it's for want of breath.
+  claim every player in (old game).children {
+    every known in (old game).book.rules {
+      if player.id == id
+          and mean_the_same(known.terms, said.terms)
+          and player.breath >= playground.price(known.terms) {
+        every i, was in (old game).children {
+          if was.spot.steps_to(player.spot) <= 7 { game.children[i].knows(known.number) }
+        }
+      }
+    }
+  }
+
   if game.needless_repeat(game.child(id), said.terms) is some(known) {
     return save_breath(game, game.child(id), known)
   }

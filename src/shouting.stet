@@ -190,9 +190,30 @@ fn Playground.is_advised(self, me: Child, known: Rule) -> Bool {
   })
 }
 
+// The rule is going round, and everyone within 7 steps has heard it, including the shouter.
+pub spec fn Playground.is_old_news(self, me: Child, terms: Terms) -> Bool {
+  any known in @book.rules {
+    mean_the_same(known.terms, terms) and every one in @children {
+      if one.spot.steps_to(me.spot) <= 7 { one.knows(known.number) }
+    }
+  }
+}
+
+// Repeating that rule is the advice against a child within 7 steps, or the It of a fresh warning.
+pub spec fn Playground.advises(self, me: Child, terms: Terms) -> Bool {
+  any other in @children {
+    (other.spot.steps_to(me.spot) <= 7 or @has_just_warned(me.id, other.id))
+      and forecast.advise(@book.value, me, other) is :repeat(best)
+      and mean_the_same(best.terms, terms)
+  }
+}
+
 // Returns the rule that a player's shout would repeat, if they should save their breath instead.
 // Advice has to work, so its repeat is made even if it only serves to leave them out of breath.
 pub fn Playground.needless_repeat(self, me: Child, terms: Terms) -> Rule? {
+  claim (result is not none) == (@is_old_news(me, terms) and not @advises(me, terms))
+  claim if result is some(known) { @book.rules.has(known) and mean_the_same(known.terms, terms) }
+
   known = try @book.equivalent_of(terms)
 
   // The player is in their own earshot, so it's news if they haven't heard it themselves.
