@@ -33,6 +33,7 @@ pub const help = """
   stop           stand still, which gets your breath back fastest
   shout RULE     teach a rule to everyone within {playground.earshot} steps (`words` says how)
   repeat N       pass on a rule that you've heard
+                 (if it's news to nobody in earshot, and isn't advised, you save your breath)
   rules [PAGE]   list the rules that you've heard, strongest first
   trace N        see how many children have heard a rule at each place, and where yours has scored
   ask [NAME]     count the rules that you share with a child in earshot, and see how meeting them now
