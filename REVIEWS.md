@@ -47,3 +47,52 @@ it says otherwise.
 7. **One person can take all 100 seats** from one address, and the next connection is told that the
    playground is full. Their players can pool their breath too: 99 of them shouted every possible rule
    in about 8 minutes, which leaves nobody a new one to shout or score with.
+
+## 2027-01-07, at 654138c
+**No bug found.** This review looked where the one above didn't: at balls, scores, places, timing, and
+a server that has been up for a while.
+
+### What was tried
+- **Half an hour of real silence.** A silent player and one who left half a line were both called home
+  after 30 minutes, though the game kept sending them news. One who sent blank lines stayed.
+- **Coming and going.** For four minutes, 90 clients fought over names, split their commands across
+  packets, and left by `quit`, a close or a reset. All 2,383 samples of `who` had three Its, 24
+  computer-run children and no name twice. After 20,000 joins and 1.5 million commands, another server
+  still used about 3 MB.
+- **Input that looks like something else:** names such as `GET` and `TRACE`, telnet's opening bytes, a
+  byte at a time, and extreme seeds and page numbers.
+- **Timing and scores,** tick by tick, through four simulated hours with 8 random players and 18,348
+  meetings: speeds, breath, a new It's count, the 90-second turn, the pause between meetings, and that
+  a player is told of every point.
+- **An old playground.** In two games of 12 simulated hours, balls kept being scored, and 23 to 32 rules
+  were going round. At 0, 1, 4 and 12 hours, a player's one shout had reached most children within
+  200 seconds in 140 of 144 trials. In the two failures that were followed up, its only hearers were
+  about to go home.
+
+### For the owner to decide
+Each of these was seen, and could cost a player a tag, a ball or points. The seven above still stand.
+
+1. **A player can't refuse a ball, even when it costs them their safety.** Everyone knows the spec's
+   rule, "anyone on the grass is safe unless holding a ball". Ann stands on the grass after `stop`, and
+   Bob is It and chasing her from 2 steps. `ask bob` says "You would be safe." Cat runs by with a ball,
+   and in one tick Ann reads "You take Cat's ball!" and "Bob tags you.", with no time to `drop` it.
+   It isn't rare: in 100 games where she shouted that rule at the meadow and then did nothing, for ten
+   minutes or until tagged, she took a ball in 62, and was tagged with one in 24. README.md allows it,
+   but a loose ball is only picked up after `fetch`. Should a grab need `fetch` or `chase` too?
+2. **The "nearest" place can be 10 steps off, when another is 1 step off.** At column 54, row 30,
+   counting from 0, the orchard's grass is the next step east. `look` says "You're near the slide", and
+   a meeting there scores as "Word has reached the slide". Distance is counted to a place's middle, as
+   `go` counts it, and not to its edge. So 282 of the 2,273 spots between places count for a place whose
+   edge isn't the nearest, in scores, `who` and `trace`. Is that what NOTES.md's "the nearest one" means?
+3. **When two children grab for one ball, the one who joined later gets it.** Three children stand on
+   one spot, with no rules, and one has a ball. In a single tick the earlier of the other two reads
+   "You take Cat's ball!" and then "Bob takes your ball!". That held whichever of them began with it,
+   so staying in the game is a handicap. Should a ball change hands only once in a tick?
+4. **A bare `chase` can pick a child who has nothing to take.** Ann isn't It. Bob is 2 steps off with no
+   ball, and Cat is 3 steps off with one. `chase` answers "You run after Bob.", and in the next 30
+   seconds nothing happens. `help` says that it's "to take their ball", and a bare `ask` or `insist`
+   picks a child with something at stake. Should `chase` too?
+5. **A rule can score without changing how a meeting ends.** All know 1, "nobody can tag", Dan's 2,
+   "anyone can tag", and 3, "anyone is safe". Bob catches Ann, who is safe, and Dan gets 3 points for
+   rule 2. That fits NOTES.md, since 2 beat 1, but README.md says that a rule scores when it "decides"
+   a meeting. Which is meant?
