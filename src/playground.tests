@@ -1453,3 +1453,59 @@ test "a rule that only the other child has heard changes nothing but ask's count
       == plain.lines().map(each => each.cut_text("Only Bob: ").0)
   }
 }
+
+// Ann stands in the meadow, and Cat stands a step west of her, with a ball.
+fn ball_beside() -> (Playground, Id, Id) {
+  var game = Playground.empty(1)
+  ann = game.put("Ann", Place.meadow.middle())
+  cat = game.put("Cat", Spot { x: 12, y: 7 })
+  game.children[1].ball = Ball { goal: :yard }
+  (game, ann, cat)
+}
+
+test "a player who stands safe on the grass isn't handed a ball, and stays safe" {
+  var (game, ann, cat) = ball_beside()
+  bob = game.put("Bob", Spot { x: 15, y: 7 })
+  game.children.swap(1, 2)  // Bob joined before Cat.
+  game.children[1].it_since = 0
+  game.teach([ann, bob, cat], "anyone on the grass is safe unless holding a ball")
+  _ = game.say(ann, "stop")
+  _ = game.say(bob, "chase ann")
+  game.wait(1)
+  expect game.read(ann) == """
+    Bob catches you, but you're safe.
+      What prevails is rule 1, "anyone on the grass is safe unless holding a ball", which you both know.
+    """
+  expect game.child(cat).ball is not none
+}
+
+test "a player who isn't after a ball has no meeting over it, and no pause to wait out" {
+  var (game, ann, cat) = ball_beside()
+  _ = game.say(ann, each("stop", "flee", "go west"))
+  game.wait(2)
+  expect game.read(ann) == "" and game.read(cat) == ""
+  expect game.say(ann, "ask cat").lines()[1] == "You would take the ball."
+  expect game.child(ann).spot.steps_to(game.child(cat).spot) == 1
+  _ = game.say(ann, "chase cat")
+  game.wait(1)
+  expect game.read(ann).starts_with("You take Cat's ball!")
+}
+
+test "a player grabs a ball in passing, while fetching another or chasing somebody else" {
+  var (game, ann, _) = ball_beside()
+  game.loose_balls.push(LooseBall { ball: Ball { goal: :gate }, spot: Spot { x: 13, y: 30 } })
+  _ = game.put("Dan", Spot { x: 13, y: 30 })
+  _ = game.say(ann, each("fetch", "chase dan"))
+  game.wait(1)
+  expect game.read(ann).starts_with("You take Cat's ball!")
+}
+
+test "a computer-run child grabs a ball whatever they're doing" {
+  var game = Playground.empty(1)
+  mo = game.admit("Mo", :computer(minute), Place.meadow.middle())
+  _ = game.put("Cat", Spot { x: 12, y: 7 })
+  game.children[0].order = each(Order.stay, Order.flee, Order.head(:west))
+  game.children[1].ball = Ball { goal: :yard }
+  game.hold_meetings()
+  expect game.child(mo).ball is not none
+}
