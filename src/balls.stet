@@ -12,6 +12,28 @@ spec fn Playground.balls_in_play(self) -> Int {
   @loose_balls.size + @children.count(each => each.ball is not none)
 }
 
+spec fn is_in_pursuit(one: Child) -> Bool { one.order is :fetch | :chase(_) }
+
+// Each player with a ball had it earlier, or was fetching or chasing then.
+spec fn Playground.forces_no_ball_since(self, earlier: Playground) -> Bool {
+  every one in @children {
+    one.mind != :player or one.ball is none or any before in earlier.children {
+      before.id == one.id
+        and before.mind == :player
+        and (before.ball == one.ball or is_in_pursuit(before))
+    }
+  }
+}
+
+// Each player who is fetching or chasing was doing one or the other earlier.
+spec fn Playground.starts_no_pursuit_since(self, earlier: Playground) -> Bool {
+  every one in @children {
+    one.mind != :player or not is_in_pursuit(one) or any before in earlier.children {
+      before.id == one.id and before.mind == :player and is_in_pursuit(before)
+    }
+  }
+}
+
 fn Playground.throw_in_ball(edit self) {
   claim @balls_in_play() == (old self).balls_in_play() + 1
 

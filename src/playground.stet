@@ -64,6 +64,11 @@ pub type Playground {
   // No ball is ever lost, and none appears from nowhere.
   claim every method except [throw_in_ball] { @balls_in_play() == (old self).balls_in_play() }
 
+  // A player comes to hold a ball only while fetching or chasing, and never starts on those
+  // unasked.
+  claim every pub method { @forces_no_ball_since(old self) }
+  claim every pub method except [give_order] { @starts_no_pursuit_since(old self) }
+
   // The game never stops. `leave` has a claim of its own, since it also sees computer-run children
   // out.
   claim every pub method except [leave] {
