@@ -27,6 +27,7 @@
 13. A repeat that's held back changes nothing in the game, and nobody else is told of it.
 14. A shout or repeat that would teach somebody, even if that's only me, is never held back, and
     costs its usual breath.
+15. I never come to hold a ball except while I'm fetching or chasing.
 
 ## Other rules
 - A name is 2 to 12 letters, in any case, and can't be one that a child on the playground has.
@@ -60,6 +61,8 @@
   and rules about one never conflict with rules about the other.
 - A meeting needs something at stake. Two Its don't meet, and nobody takes a ball from It. The same
   two children don't meet again for 6 seconds.
+- A player who is fetching or chasing grabs for any ball within a step, whichever ball or child
+  they're after. One who isn't has no meeting over it, so no pause starts.
 - Only the two who meet are told why. Others in earshot see just a tag, or a ball changing hands.
 - Advice may name a rule that the other child knows, or one about something else, if it's being out
   of breath that turns the meeting.

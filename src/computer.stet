@@ -36,6 +36,7 @@ spec fn Playground.is_no_fresher_than(self, earlier: Playground) -> Bool {
 }
 
 fn Playground.think(edit self, at: Int) {
+  proved require 0 <= at < @children.size and @children[at].mind != :player
   claim @is_no_fresher_than(old self)
 
   @children[at].is_hopping = false
@@ -74,6 +75,7 @@ fn Playground.gait_for(self, me: Child, question: Question, surface: Surface) ->
 }
 
 fn Playground.seek_safety(edit self, at: Int) {
+  proved require 0 <= at < @children.size and @children[at].mind != :player
   claim @is_no_fresher_than(old self)
 
   me = copy @children[at]
@@ -95,6 +97,8 @@ fn Playground.seek_safety(edit self, at: Int) {
 
 // Keeps after one child, unless another is much nearer or this one looks safe.
 fn Playground.hunt(edit self, at: Int) {
+  proved require 0 <= at < @children.size and @children[at].mind != :player
+
   hunter = copy @children[at]
   @children[at].is_hopping = @gait_for(hunter, :can_tag, hunter.spot.surface()) == :hopping
   quarry = @quarries(hunter).min_by(each => {
@@ -139,6 +143,7 @@ fn Playground.has_just_warned(self, quarry: Id, hunter: Id) -> Bool {
 }
 
 fn Playground.play(edit self, at: Int) {
+  proved require 0 <= at < @children.size and @children[at].mind != :player
   claim @is_no_fresher_than(old self)
 
   me = copy @children[at]

@@ -18,17 +18,25 @@ pub fn Playground.quarries(self, chaser: Child) -> List<Child> {
   })
 }
 
+// A player has to be after a ball to grab one, since holding it can cost them a rule's protection.
+fn is_willing(challenger: Child) -> Bool {
+  challenger.is_it() or challenger.mind != :player or challenger.order is :fetch | :chase(_)
+}
+
 fn Playground.can_meet(self, challenger: Child, defender: Child) -> Bool {
   challenger.spot.steps_to(defender.spot) <= 1
+    and is_willing(challenger)
     and not challenger.is_stuck(@now)
     and not @have_just_met(challenger.id, defender.id)
 }
 
-// They're within a step, something is at stake, and the challenger isn't being made to wait.
+// They're within a step, something is at stake, and the challenger isn't being made to wait. A
+// player grabs only while fetching or chasing.
 spec fn Playground.are_due_to_meet(self, challenger: Child, defender: Child) -> Bool {
   challenger.spot.steps_to(defender.spot) <= 1
     and not defender.is_it()
     and (challenger.is_it() or (challenger.ball is none and defender.ball is not none))
+    and (challenger.is_it() or challenger.mind != :player or is_in_pursuit(challenger))
     and @now >= challenger.stuck_until
     and not @have_just_met(challenger.id, defender.id)
 }

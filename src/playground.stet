@@ -66,8 +66,8 @@ pub type Playground {
 
   // A player comes to hold a ball only while fetching or chasing, and never starts on those
   // unasked.
-  claim every pub method { @forces_no_ball_since(old self) }
-  claim every pub method except [give_order] { @starts_no_pursuit_since(old self) }
+  claim every method { @forces_no_ball_since(old self) }
+  claim every method except [give_order] { @starts_no_pursuit_since(old self) }
 
   // The game never stops. `leave` has a claim of its own, since it also sees computer-run children
   // out.
@@ -181,6 +181,7 @@ pub fn Playground.tick(edit self) {
   spec start = self
   for at in 0..@children.size {
     invariant @forgets_nothing_of(old self)
+    invariant @forces_no_ball_since(old self) and @starts_no_pursuit_since(old self)
     invariant @children.size == start.children.size and every i, was in start.children {
       @children[i].id == was.id
         and @children[i].mind == was.mind

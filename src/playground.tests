@@ -401,6 +401,10 @@ test "children meet within a step, in any direction, and no further" {
   if is_for_ball {
     game.children[0].it_since = none
     game.children[1].ball = Ball { goal: :yard }
+
+    // She has to be chasing him. She hops, and the next tick is the one between two hops.
+    for line in ["hop", "chase bob"] { _ = game.say(ann, line) }
+    game.now = 1
   }
 
   game.wait(1)
@@ -426,6 +430,10 @@ test "a meeting needs something at stake, and a challenger who is free to move" 
       game.children[0].ball = ball
     }
     else => game.children[0].become_it(0)
+  }
+
+  for (id, other) in [(ann, bob), (bob, ann)] {
+    if not game.child(id).is_it() { game.children[game.position_of(id)].order = :chase(other) }
   }
 
   game.wait(5)
@@ -1330,9 +1338,10 @@ fn draw_scene(stances: [Stance; 2], lessons: [Lesson]) -> (Playground, Id, Id) {
 // How the meeting went for Ann: whether it went her way, and the lines that she was given.
 type Played { went_her_way: Bool, lines: List<Text> }
 
-// Has Ann and Bob really meet. Returns none if nothing comes of their being together.
+// Has Ann and Bob really meet, each after the other. Returns none if nothing comes of it.
 fn play_out(take game: Playground) -> Played? {
   ann = copy game.children[0]
+  for at in 0..2 { game.children[at].order = :chase(game.children[1 - at].id) }
   _ = game.take_notices()
   game.hold_meetings()
   lines = game.read(ann.id).lines().map(line => "{line}")
