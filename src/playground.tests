@@ -1482,6 +1482,8 @@ test "a player who stands safe on the grass isn't handed a ball, and stays safe"
   _ = game.say(bob, "chase ann")
   game.wait(1)
   expect game.read(ann) == """
+    Bob is It, and is after you! (1 step east)
+      You would be safe.
     Bob catches you, but you're safe.
       What prevails is rule 1, "anyone on the grass is safe unless holding a ball", which you both know.
     """
@@ -1517,4 +1519,59 @@ test "a computer-run child grabs a ball whatever they're doing" {
   game.children[1].ball = Ball { goal: :yard }
   game.hold_meetings()
   expect game.child(mo).ball is not none
+}
+
+const tag_and_advice = "would tag you.\n  To turn it: repeat 1 (30 breath)."
+
+// Only Ann has heard "anyone is safe". Bob is It and computer-run, 20 steps east of her.
+fn distant_hunter() -> (Playground, Id, Id) {
+  var game = Playground.empty(1)
+  ann = game.put("Ann", Place.meadow.middle())
+  bob = game.admit("Bob", :computer(10 * minute), Spot { x: 33, y: 7 })
+  game.children[1].it_since = 0
+  game.teach([ann], "anyone is safe")
+  (game, ann, bob)
+}
+
+// Waits until Bob has come into Ann's earshot, and returns how many steps off he is.
+fn Playground.await_hunter(edit self, ann: Id, bob: Id) -> Int {
+  loop {
+    expect @read(ann) == ""
+    @tick()
+    steps = @child(ann).spot.steps_to(@child(bob).spot)
+    if steps <= 7 { return steps }
+  }
+}
+
+test "a player is warned when It sets off, and once more, with advice, when It is in earshot" {
+  (start, first, second) = each((0, 19, 7), (1, 19, 7), (2, 18, 6))
+  var (game, ann, bob) = distant_hunter()
+  game.now = start  // It takes two steps in every third tick.
+  game.wait(1)
+  expect game.read(ann) == "Bob is It, and is after you! ({first} steps east)"
+  expect game.await_hunter(ann, bob) == second
+  expect game.read(ann)
+    == "Bob is It, and is after you! ({second} steps east)\n  Bob {tag_and_advice}"
+  expect game.say(ann, "insist").starts_with("You repeat rule 1,")
+  game.wait(6)
+  expect game.read(ann).starts_with("Bob catches you, but you're safe.")
+}
+
+test "a warning of one It doesn't hold back a warning of another, who may be a player" {
+  var (game, ann, bob) = distant_hunter()
+  cat = game.put("Cat", Spot { x: 7, y: 7 })
+  game.children[2].it_since = 0
+  game.wait(1)
+  expect game.read(ann) == "Bob is It, and is after you! (19 steps east)"
+  _ = game.say(cat, "chase ann")
+  game.wait(1)
+  expect game.read(ann) == "Cat is It, and is after you! (5 steps west)\n  Cat {tag_and_advice}"
+  for line in ["stop", "chase ann"] {
+    _ = game.say(cat, line)
+    game.wait(1)
+  }
+
+  _ = game.say(cat, "stop")
+  expect game.await_hunter(ann, bob) == 7
+  expect game.read(ann) == "Bob is It, and is after you! (7 steps east)\n  Bob {tag_and_advice}"
 }
