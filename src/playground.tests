@@ -1575,3 +1575,73 @@ test "a warning of one It doesn't hold back a warning of another, who may be a p
   expect game.await_hunter(ann, bob) == 7
   expect game.read(ann) == "Bob is It, and is after you! (7 steps east)\n  Bob {tag_and_advice}"
 }
+
+type Seat = Int where 0 <= it < 5
+type Column = Int where 0 <= it < 30
+type Ticks = Int where 1 <= it <= 20
+type Entrant { is_player: Bool, is_it: Bool, x: Column }
+type Move = chase(Seat) | stop | head(Direction) | toggle_it
+type Turn { seat: Seat, move: Move, ticks: Ticks }
+
+// When each player was last warned: of each It in earshot, and of any that was further off.
+type WarningLog { near: Map<(Id, Id), Int> = Map(), far: Map<Id, Int> = Map() }
+
+// The warnings that a tick owes a player, if nobody is tagged in it and they'd be safe.
+fn WarningLog.due(edit self, before: Playground, game: Playground, me: Child) -> List<Text> {
+  var lines = List<Text>()
+  for other in game.children {
+    if me.is_it() or not other.is_it() or other.order != :chase(me.id) { continue }
+    line = "{other.name} is It, and is after you! ({me.spot.bearing_of(other.spot)})"
+    if other.spot.steps_to(me.spot) <= 7 {
+      if @near.get((me.id, other.id)) is some(last) and game.now - last < 30 { continue }
+      @near[(me.id, other.id)] = game.now
+      lines.push("{line}\n  You would be safe.")
+    } else if other.mind != :player and before.child(other.id).order != other.order {
+      if @far.get(me.id) is some(last) and game.now - last < 30 { continue }
+      @far[me.id] = game.now
+      lines.push(line)
+    }
+  }
+
+  lines
+}
+
+test "whoever chases whom, each player gets every warning that's due, and no other" (
+  entrants: [Entrant; 5],
+  turns: [Turn; 12],
+) {
+  var game = Playground.empty(1), log = WarningLog {}
+  for at, entrant in entrants {
+    mind: Mind = if entrant.is_player { :player } else { :computer(10 * minute) }
+    _ = game.admit(computer_names[at], mind, Spot { x: entrant.x, y: 7 })
+    if entrant.is_it { game.children[at].it_since = 0 }
+  }
+
+  // With no tags, a tick ends as things stood once everybody had moved.
+  game.teach(game.children.map(one => one.id), "anyone is safe")
+  for Turn { seat, move, ticks } in turns {
+    id = game.children[seat].id
+    match move {
+      :chase(other) => if other != seat { game.give_order(id, :chase(game.children[other].id)) }
+      :stop => game.give_order(id, :stay)
+      :head(direction) => game.give_order(id, :head(direction))
+      :toggle_it => game.children[seat].it_since = if game.child(id).is_it() {
+        none
+      } else {
+        game.now
+      }
+    }
+
+    for _ in 0..ticks {
+      // Nobody has the breath to make up a rule that would allow a tag.
+      for edit one in game.children { one.spend_breath(max(one.breath - 30, 0)) }
+      before = copy game
+      game.tick()
+      warnings = game.take_notices().filter(notice => notice.line.contains("is after you!"))
+      for me in game.children.filter(one => one.mind == :player) {
+        expect warnings.filter(notice => notice.to == me.id).map(notice => notice.line)
+          == log.due(before, game, me)
+      }
+    }
+  }
+}
