@@ -28,6 +28,7 @@
 14. A shout or repeat that would teach somebody, even if that's only me, is never held back, and
     costs its usual breath.
 15. I never come to hold a ball except while I'm fetching or chasing.
+16. An It who is chasing me never reaches me unwarned, unless I've only just stopped being It.
 
 ## Other rules
 - A name is 2 to 12 letters, in any case, and can't be one that a child on the playground has.
@@ -51,8 +52,8 @@
   knew the rule aren't shown it again.
 - A player's repeat of a rule that they've heard, by `repeat` or `shout`, is held back if it's news
   to nobody in earshot, however little breath they have. The exception is the very repeat that `ask`
-  would now advise against some child in earshot, or that's advised against the It of a warning with
-  a forecast, until the next tick. Any other is held back, even if it would turn a meeting too.
+  would now advise against some child in earshot. Any other is held back, even if it would turn a
+  meeting too.
 - Breath comes back at 6 a second while standing still, and otherwise at 2. A computer-run child
   arrives with all 100.
 - Children never forget. A rule dies out when the last child who knows it leaves, and can then be
@@ -68,9 +69,10 @@
   of breath that turns the meeting.
 - A bare `ask` or `insist` picks the nearest child with something at stake, even if that meeting would
   go my way and a further one wouldn't.
-- The warning that It is after me gives the distance from which It set off, and has a forecast if
-  that was in earshot. The forecast is made once everybody has moved in that tick, since I can't act
-  any sooner. If that has taken It out of earshot, the advice allows for It not hearing a repeat.
+- Warnings, and their distances and forecasts, go by where we are once everybody has moved in a tick.
+  They come before that tick's meetings. An It who is still counting to three can be chasing me.
+- The 15 seconds between one-line warnings are counted for me, whichever Its they're about. A warning
+  in earshot doesn't start them.
 - Three children are It. It runs a third faster, and keeps any ball but can't score with it.
 - A new It can't move for 3 seconds, and the tagger starts to flee. A child who loses a ball can't
   move for 2 seconds.

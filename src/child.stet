@@ -44,7 +44,6 @@ pub type Child {
   pub conquests: Frozen<Set<(Number, Place)>>,
   pub it_since: Int? = none,  // the tick at which the child became It
   pub stuck_until: Int = 0,   // Until this tick, the child can't move or start a meeting.
-  pub warned_until: Int = 0,  // Until this tick, they aren't told again that It is after them.
 }
   // A child learns only by hearing, and never forgets.
   claim every method except [hear] { identical(@heard, old @heard) }
@@ -65,6 +64,11 @@ pub fn Child.new(id: Id, name: Name, mind: Mind, spot: Spot) -> Child {
 }
 
 pub fn Child.is_it(self) -> Bool { @it_since is not none }
+
+// The child is It, and is chasing one who could be tagged.
+pub fn Child.is_hunting(self, other: Child) -> Bool {
+  @is_it() and @order == :chase(other.id) and not other.is_it()
+}
 
 // A new It counts to three, so that the others can get away.
 pub fn Child.become_it(edit self, now: Int) {

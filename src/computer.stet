@@ -107,39 +107,7 @@ fn Playground.hunt(edit self, at: Int) {
       + (if @expects_yes(hunter, :is_safe, each.situation()) { 8 } else { 0 })
   }) else return
 
-  if hunter.order == :chase(quarry.id) { return }
-
   @children[at].order = :chase(quarry.id)
-  if @now >= quarry.warned_until {
-    @children[@position_of(quarry.id)].warned_until = @now + minute / 4
-    @warnings.push(Warning {
-      hunter: hunter.id,
-      quarry: quarry.id,
-      bearing: quarry.spot.bearing_of(hunter.spot),
-      is_near: is_in_earshot(quarry.spot, hunter.spot),
-    })
-  }
-}
-
-// It has set off after a child. `bearing` and `is_near` say where from.
-data Warning { hunter: Id, quarry: Id, bearing: Text, is_near: Bool }
-
-// This waits until everybody has moved, or a forecast could be stale before it was sent.
-fn Playground.give_warnings(edit self) {
-  for warning in copy @warnings {
-    (hunter, quarry) = (@child(warning.hunter), @child(warning.quarry))
-    var line = "{hunter.name} is It, and is after you! ({warning.bearing})"
-    if warning.is_near and quarry.mind == :player {
-      line.add(commentary.outlook(@book.value, quarry, hunter))
-    }
-
-    @tell(warning.quarry, line)
-  }
-}
-
-// The latest tick has warned the quarry of this hunter, with a forecast.
-fn Playground.has_just_warned(self, quarry: Id, hunter: Id) -> Bool {
-  @warnings.any(each => each.quarry == quarry and each.hunter == hunter and each.is_near)
 }
 
 fn Playground.play(edit self, at: Int) {

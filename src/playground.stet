@@ -1,6 +1,6 @@
 // The whole game, as one plain value. Nothing here waits or reaches a socket: what players should
 // be told is left in `notices`.
-part moving, shouting, meeting, being_it, balls, computer
+part moving, shouting, meeting, warning, being_it, balls, computer
 
 import random
 import ./child { Ball, Child, Id, Mind, Name, Order }
@@ -26,7 +26,7 @@ pub type Playground {
   now: Int = 0,  // in ticks
   next_id: Id = 1,
   meetings: List<Meeting> = [],  // the recent ones
-  warnings: List<Warning> = [],  // those of the latest tick, whose advice is still fresh
+  warnings: List<Warning> = [],  // the recent ones
   notices: List<Notice> = [],
 }
   // No two children have the same id, and none is used again.
@@ -175,9 +175,9 @@ pub fn Playground.tick(edit self) {
   claim @has_breath_within(old self, 3)
 
   @now += 1
-  @warnings.clear()
   @call_a_child_home()
   @relieve_tired_its()
+  earlier_orders = @children.map(each => each.order)
   spec start = self
   for at in 0..@children.size {
     invariant @forgets_nothing_of(old self)
@@ -200,6 +200,6 @@ pub fn Playground.tick(edit self) {
     prove @forgets_nothing_of(thought)
   }
 
-  @give_warnings()
+  @give_warnings(earlier_orders)
   @hold_meetings()
 }

@@ -353,8 +353,8 @@ test "children who go home are replaced, even if players have taken every other 
   expect Set.of(game.children.map(each => each.name)).size == game.children.size
 }
 
-// Ann is It, and Bob is two steps away on the grass. Each rule is shouted where just those named
-// can hear it.
+// Ann is It, and is after Bob, who is two steps away on the grass and has had his warning. Each
+// rule is shouted where just those named can hear it.
 fn face_off(shouts: [(Str, Str)]) -> (Playground, Id, Id) {
   var game = Playground.empty(1)
   ann = game.put("Ann", Spot { x: 11, y: 7 })
@@ -371,6 +371,7 @@ fn face_off(shouts: [(Str, Str)]) -> (Playground, Id, Id) {
   }
 
   _ = game.say(ann, "chase bob")
+  game.warn(game.child(bob), game.child(ann), true)
   _ = game.read(bob)
   (game, ann, bob)
 }
@@ -582,8 +583,10 @@ test "a computer-run It warns a player, and catches one who only stands there" {
   ann = game.put("Ann", Spot { x: 10, y: 10 })
   _ = game.admit("Mo", :computer(minute), Spot { x: 20, y: 10 })
   game.wait(1)
-  expect game.read(ann) == "Mo is It, and is after you! (10 steps east)"
-  game.wait(15)
+  expect game.read(ann) == "Mo is It, and is after you! (10 steps east)"  // Mo counts to three.
+  game.wait(8)
+  expect game.read(ann).starts_with("Mo is It, and is after you! (6 steps east)\n")
+  game.wait(7)
   expect game.read(ann).starts_with("Mo tags you.")
 }
 
@@ -1075,11 +1078,11 @@ test "with no repeat to make, insist costs nothing and teaches nothing" {
   expect game.child(ann).breath == breath and not game.child(bob).knows(2)
 }
 
-test "the warning has the forecast and the advice, if It sets off from within earshot" {
+test "the warning has the forecast and the advice, if It has got within earshot" {
   outlook = "\n  Bob would tag you.\n  To turn it: repeat 4 (40 breath)."
   (steps, rest_of_it) = each((5, outlook), (7, outlook), (8, ""))
   var (game, ann, _) = uneven_stand_off(:computer(minute))
-  game.children[1].spot.x = 22 + steps
+  game.children[1].spot.x = 22 + steps + 1
   game.wait(1)
   expect game.read(ann) == "Bob is It, and is after you! ({steps} steps east){rest_of_it}"
 }
@@ -1094,7 +1097,7 @@ test "the warning's forecast goes by the gait that It takes up, and not the one 
   game.teach([ann, bob], text)
   game.children[1].is_moving = false
   game.wait(1)
-  expect game.read(ann) == "Bob is It, and is after you! (5 steps east)\n  {forecast_line}"
+  expect game.read(ann) == "Bob is It, and is after you! (4 steps east)\n  {forecast_line}"
 }
 
 test "the warning comes before a meeting in the same tick, and agrees with it" {
@@ -1105,7 +1108,7 @@ test "the warning comes before a meeting in the same tick, and agrees with it" {
   _ = game.say(ann, "east")
   game.wait(1)
   lines = game.read(ann).lines()
-  expect lines[..2] == ["Bob is It, and is after you! (3 steps east)", "  Bob would tag you."]
+  expect lines[..2] == ["Bob is It, and is after you! (1 step east)", "  Bob would tag you."]
   expect lines[3].starts_with("Bob tags you.")
 }
 
@@ -1118,11 +1121,7 @@ test "the warning doesn't advise a repeat that It has dropped too far behind to 
   _ = game.say(ann, "west")
   game.wait(1)
   expect game.child(ann).spot.steps_to(game.child(bob).spot) == 8
-  expect game.read(ann) == """
-    Bob is It, and is after you! (7 steps east)
-      Bob would tag you.
-      No repeat would turn it now.
-    """
+  expect game.read(ann) == "Bob is It, and is after you! (8 steps east)"
 }
 
 test "trace shows who has heard a rule at each place, and shows its author where it has scored" {
@@ -1269,8 +1268,8 @@ test "advice about a child who isn't the nearest can be taken too" {
   expect game.say(ann, "repeat 2").ends_with("Everyone in earshot knew it. Breath: 20.")
 }
 
-test "with It out of earshot, only a warning's fresh advice gets a repeat made" {
-  (steps, ticks, is_made) = each((7, 1, true), (7, 2, false), (8, 1, false))
+test "a warning's advice gets a repeat made, but only while It is in earshot" {
+  (steps, ticks, is_made) = each((6, 1, true), (6, 2, false), (7, 1, false), (8, 1, false))
   var (game, ann, bob) = breathless_stand_off(:computer(minute))
   game.children[1].spot.x = 22 + steps
   game.children[1].become_it(0)
@@ -1278,8 +1277,8 @@ test "with It out of earshot, only a warning's fresh advice gets a repeat made" 
   _ = game.say(ann, "west")
   game.wait(ticks)
   expect game.child(ann).spot.steps_to(game.child(bob).spot) == steps + ticks
-  expect game.read(ann).ends_with("To turn it: repeat 2 (30 breath).") == (steps == 7)
-  made = `You repeat rule 2, "anyone keeps the ball". Nobody is in earshot. Breath: 21.`
+  expect game.read(ann).ends_with("To turn it: repeat 2 (30 breath).") == (steps == 6)
+  made = `You repeat rule 2, "anyone keeps the ball". Everyone in earshot knew it. Breath: 21.`
   expect game.say(ann, "repeat 2") == if is_made { made } else { nobody_is_near }
 }
 

@@ -181,10 +181,10 @@ pub fn Playground.shout(edit self, id: Id, said: Utterance) -> Shout fails TooLi
   shout
 }
 
-// `ask` would advise this repeat, or a warning just has, and its It may now be out of earshot.
+// `ask` would advise this repeat.
 fn Playground.is_advised(self, me: Child, known: Rule) -> Bool {
   @children.any(other => {
-    (is_in_earshot(other.spot, me.spot) or @has_just_warned(me.id, other.id))
+    is_in_earshot(other.spot, me.spot)
       and forecast.advise(@book.value, me, other) is :repeat(best)
       and best.number == known.number
   })
@@ -199,10 +199,10 @@ pub spec fn Playground.is_old_news(self, me: Child, terms: Terms) -> Bool {
   }
 }
 
-// Repeating that rule is the advice against a child within 7 steps, or the It of a fresh warning.
+// Repeating that rule is the advice against a child within 7 steps.
 pub spec fn Playground.advises(self, me: Child, terms: Terms) -> Bool {
   any other in @children {
-    (other.spot.steps_to(me.spot) <= 7 or @has_just_warned(me.id, other.id))
+    other.spot.steps_to(me.spot) <= 7
       and forecast.advise(@book.value, me, other) is :repeat(best)
       and mean_the_same(best.terms, terms)
   }
