@@ -135,6 +135,7 @@ pub fn try_tag(book: Rulebook, edit chaser: Child, edit runner: Child, now: Int)
   require chaser.is_it() and not runner.is_it()
   claim settles_tag(result, book, old chaser, old runner)
   claim runner.is_it() == (result.outcome == :tagged) and chaser.is_it() != runner.is_it()
+  claim if runner.is_it() { now < runner.stuck_until }
 
   // Nobody loses a tag to a rule that they haven't heard, or has one quoted at them.
   claim if share_no_rule(book, old chaser, old runner) { runner.is_it() }

@@ -55,12 +55,37 @@ fn Playground.find_defender(self, challenger: Child) -> Int? {
   @find((try within_reach.min_by(each => challenger.order != :chase(each.id))).id)
 }
 
+// Nobody has moved or started a chase, and anybody who has become It is still counting to three.
+spec fn Playground.has_no_new_hunter(self, earlier: Playground) -> Bool {
+  @now == earlier.now
+    and @children.size == earlier.children.size
+    and every i, was in earlier.children {
+      one = @children[i]
+      one.id == was.id
+        and one.mind == was.mind
+        and one.spot == was.spot
+        and (one.order is not :chase(_) or one.order == was.order)
+        and if one.is_it() and @now >= one.stuck_until { was.is_it() and @now >= was.stuck_until }
+    }
+}
+
 fn Playground.hold_meetings(edit self) {
   claim if (old self).is_going() { @is_going() }
+
+  // No It reaches the player whom they're chasing unwarned, unless the player was It a moment ago.
+  claim before Playground.meet(game, at, other) {
+    if (old self).has_warned_everyone()
+        and is_closing_in(game.children[at], game.children[other])
+        and not (old @children)[other].is_it() {
+      game.has_warned(game.children[other].id, game.children[at].id)
+    }
+  }
 
   now = @now
   @meetings.retain(each => now - each.tick < ticks_between_meetings)
   for at in 0..@children.size {
+    invariant @has_no_new_hunter(old self) and identical(@warnings, old @warnings)
+
     if @find_defender(@children[at]) is some(other) { @meet(at, other) }
   }
 }
@@ -116,6 +141,8 @@ fn Playground.meet(edit self, at: Int, other: Int) {
       and @has_told(b, commentary.explain(book, settled, a, b, false), old @notices.size)
   }
 
+  claim @has_no_new_hunter(old self)
+
   (challenger, defender) = (copy @children[at], copy @children[other])
   verdict = @children.edit_two(at, other, (a, b) => {
     if a.is_it() {
@@ -131,6 +158,7 @@ fn Playground.meet(edit self, at: Int, other: Int) {
     :ball_taken | :ball_kept | :cannot_tag | :safe => {}
   }
 
+  prove @has_no_new_hunter(old self)
   @meetings.push(Meeting { a: challenger.id, b: defender.id, tick: @now })
   @announce(verdict, challenger, defender)
 

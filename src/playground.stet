@@ -69,6 +69,9 @@ pub type Playground {
   claim every method { @forces_no_ball_since(old self) }
   claim every method except [give_order] { @starts_no_pursuit_since(old self) }
 
+  // A warning is put on record only when it's given.
+  claim every pub method { @has_sent_warnings_since(old self) }
+
   // The game never stops. `leave` has a claim of its own, since it also sees computer-run children
   // out.
   claim every pub method except [leave] {
@@ -173,6 +176,10 @@ pub fn Playground.tick(edit self) {
 
   // Whatever a player does, they get no more breath than standing still would give them.
   claim @has_breath_within(old self, 3)
+
+  // Nobody meets until the warnings are out.
+  claim before Playground.hold_meetings(game) { game.has_warned_everyone() }
+  claim never uses Playground.meet except [Playground.hold_meetings]
 
   @now += 1
   @call_a_child_home()

@@ -12,12 +12,58 @@ fn Warning.holds_back(self, next: Warning) -> Bool {
   @quarry == next.quarry and @is_near == next.is_near and (@hunter == next.hunter or not @is_near)
 }
 
+// The player has had a warning of this It in earshot, in the last 15 seconds.
+spec fn Playground.has_warned(self, quarry: Id, hunter: Id) -> Bool {
+  any each in @warnings {
+    each.quarry == quarry and each.hunter == hunter and each.is_near and @now - each.tick < 30
+  }
+}
+
+// An It is chasing a player who isn't It, and is within 7 steps.
+spec fn is_closing_in(hunter: Child, quarry: Child) -> Bool {
+  hunter.is_it()
+    and hunter.order == :chase(quarry.id)
+    and quarry.mind == :player
+    and not quarry.is_it()
+    and quarry.spot.steps_to(hunter.spot) <= 7
+}
+
+spec fn Playground.has_warned_everyone(self) -> Bool {
+  every hunter in @children {
+    every quarry in @children {
+      if is_closing_in(hunter, quarry) { @has_warned(quarry.id, hunter.id) }
+    }
+  }
+}
+
+// Each warning on record was there earlier, or is dated now and has given its player a line to
+// read.
+spec fn Playground.has_sent_warnings_since(self, earlier: Playground) -> Bool {
+  every each in @warnings {
+    earlier.warnings.has(each)
+      or (each.tick == @now and any i in 0..@notices.size {
+        i >= earlier.notices.size and @notices[i].to == each.quarry
+      })
+  }
+}
+
 // This waits until everybody has moved, or a warning could be stale before it was sent.
 // `earlier_orders` has each child's order from before the tick.
 fn Playground.give_warnings(edit self, earlier_orders: [Order]) {
+  claim @has_warned_everyone() and @has_sent_warnings_since(old self)
+
   now = @now
   @warnings.retain(each => now - each.tick < ticks_between_warnings)
   for at in 0..@children.size {
+    invariant identical(@children, old @children) and @now == now
+    invariant every each in @warnings { now - each.tick < 30 }
+    invariant @has_sent_warnings_since(old self) and (old @notices).is_prefix_of(@notices)
+    invariant every i in 0..at {
+      every one in @children {
+        if is_closing_in(@children[i], one) { @has_warned(one.id, @children[i].id) }
+      }
+    }
+
     hunter = @children[at]
     quarry = @children.first_where(each => hunter.is_hunting(each)) else continue
     is_near = is_in_earshot(quarry.spot, hunter.spot)
