@@ -1644,3 +1644,30 @@ test "whoever chases whom, each player gets every warning that's due, and no oth
     }
   }
 }
+
+// Only Ann has heard "anyone is safe". Bob is It, 5 steps off, and Cat has a ball, 3 steps off.
+fn tag_or_ball() -> (Playground, Id, Id) {
+  var game = Playground.empty(1)
+  ann = game.put("Ann", Place.meadow.middle())
+  bob = game.put("Bob", Spot { x: 18, y: 7 })
+  _ = game.put("Cat", Spot { x: 10, y: 7 })
+  game.children[1].it_since = 0
+  game.children[2].ball = Ball { goal: :yard }
+  game.teach([ann], "anyone is safe")
+  (game, ann, bob)
+}
+
+test "a bare ask or insist is about the It who is chasing me, though another child is nearer" {
+  var (game, ann, bob) = tag_or_ball()
+  _ = game.say(bob, "chase ann")
+  expect game.say(ann, "ask").lines()[1] == "Bob would tag you."
+  expect game.say(ann, "insist")
+    == `You repeat rule 1, "anyone is safe". It's news to Bob, Cat. Breath: 70.`
+}
+
+test "a bare ask or insist passes over an It who isn't chasing me, for a nearer child" {
+  var (game, ann, bob) = tag_or_ball()
+  _ = game.say(bob, each("stop", "chase cat"))
+  expect game.say(ann, "ask").lines()[1] == "You would take the ball."
+  expect game.say(ann, "insist") == "That would go your way already."
+}
