@@ -1286,6 +1286,11 @@ type Role = empty_handed | carrier | chaser | chaser_with_ball
 type Audience = ann | bob | both
 type Stance { role: Role, is_on_grass: Bool, gait: Gait, breath: child.Breath }
 
+fn cast(edit one: Child, role: Role) {
+  if role is :chaser | :chaser_with_ball { one.it_since = 0 }
+  if role is :carrier | :chaser_with_ball { one.ball = Ball { goal: :yard } }
+}
+
 // A rule is drawn to fit one of the two children, or few would apply. Its condition on
 // breath may go either way, since a repeat can change that.
 type Lesson {
@@ -1304,8 +1309,7 @@ fn draw_scene(stances: [Stance; 2], lessons: [Lesson]) -> (Playground, Id, Id) {
   for at, stance in stances {
     _ = game.put(["Ann", "Bob"][at], Spot { x: if stance.is_on_grass { 24 } else { 25 }, y: 7 })
     edit one = game.children[at]
-    if stance.role is :chaser | :chaser_with_ball { one.it_since = 0 }
-    if stance.role is :carrier | :chaser_with_ball { one.ball = Ball { goal: :yard } }
+    cast(edit one, stance.role)
     one.is_moving = stance.gait == :running
     one.is_hopping = stance.gait == :hopping
     one.spend_breath(100 - stance.breath)
@@ -1670,4 +1674,36 @@ test "a bare ask or insist passes over an It who isn't chasing me, for a nearer 
   _ = game.say(bob, each("stop", "chase cat"))
   expect game.say(ann, "ask").lines()[1] == "You would take the ball."
   expect game.say(ann, "insist") == "That would go your way already."
+}
+
+type Distance = Int where 0 <= it <= 9
+type Neighbor { role: Role, is_chasing_ann: Bool, steps: Distance }
+
+test "a bare ask or insist goes by danger, then distance and then name, whoever is around" (
+  role: Role,
+  neighbors: [Neighbor; 4],
+) {
+  var game = Playground.empty(1)
+  ann = game.put("Ann", Place.meadow.middle())
+  game.teach([ann], "anyone is safe")
+  cast(edit game.children[0], role)
+  for at, name in ["Dan", "Bob", "Eve", "Cat"] {
+    id = game.put(name, Spot { x: 13 + neighbors[at].steps, y: 7 })
+    cast(edit game.children[at + 1], neighbors[at].role)
+    if neighbors[at].is_chasing_ann { _ = game.say(id, "chase ann") }
+  }
+
+  var at_stake = List<Child>()
+  for one in game.children[1..].sorted_by(one => (one.spot.x, one.name[..])) {
+    if game.say(ann, "ask {one.name.lower_ascii()}").contains("ould ") { at_stake.push(one) }
+  }
+
+  danger = at_stake.first_where(one => one.is_it() and one.order == :chase(ann))
+  for verb in ["ask", "insist"] {
+    var named = copy game
+    expect game.say(ann, verb) == match danger else at_stake.first() {
+      some(one) => named.say(ann, "{verb} {one.name.lower_ascii()}")
+      none => "Nothing is at stake with anyone in earshot."
+    }
+  }
 }
