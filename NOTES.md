@@ -67,8 +67,8 @@
 - Only the two who meet are told why. Others in earshot see just a tag, or a ball changing hands.
 - Advice may name a rule that the other child knows, or one about something else, if it's being out
   of breath that turns the meeting.
-- A bare `ask` or `insist` picks the nearest child with something at stake, even if that meeting would
-  go my way and a further one wouldn't.
+- A bare `ask` or `insist` picks its child even if that meeting would go my way and another wouldn't,
+  as when two Its are chasing me and I'm safe only from the nearer.
 - Warnings, and their distances and forecasts, go by where we are once everybody has moved in a tick.
   They come before that tick's meetings. An It who is still counting to three can be chasing me.
 - The 15 seconds between one-line warnings are counted for me, whichever Its they're about. A warning

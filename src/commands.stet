@@ -222,7 +222,8 @@ fn call_out(edit game: Playground, id: Id, said: Utterance) -> Text {
 
 type Refusal { line: Text }
 
-// The child whom a player names, or else the nearest with something at stake.
+// The child whom a player names, or else the nearest It who is chasing them, or else the nearest
+// child with something at stake.
 fn pick_in_earshot(game: Playground, me: Child, name: Str?) -> Child fails Refusal {
   if name is some(word) {
     named = game.children[find_other(game, me.id, word) else fail Refusal { line: unknown_name }]
@@ -232,7 +233,7 @@ fn pick_in_earshot(game: Playground, me: Child, name: Str?) -> Child fails Refus
 
   game.children
       .filter(each => playground.is_in_earshot(each.spot, me.spot) and forecast.has_stake(me, each))
-      .min_by(each => (each.spot.steps_to(me.spot), each.name[..]))
+      .min_by(each => (not each.is_hunting(me), each.spot.steps_to(me.spot), each.name[..]))
     else fail Refusal { line: "Nothing is at stake with anyone in earshot." }
 }
 

@@ -37,8 +37,8 @@ pub const help = """
   rules [PAGE]   list the rules that you've heard, strongest first
   trace N        see how many children have heard a rule at each place, and where yours has scored
   ask [NAME]     count the rules that you share with a child in earshot, and see how meeting them now
-                 would go and which repeat would turn it (with no name, the nearest child with
-                 whom a tag or a ball is at stake)
+                 would go and which repeat would turn it (with no name, the nearest It who is chasing
+                 you, or else the nearest child with whom a tag or a ball is at stake)
   insist [NAME]  make that repeat at once, such as when It is after you and the warning advises one
   who, quit      see the scores, or go home
   """
