@@ -1707,3 +1707,40 @@ test "a bare ask or insist goes by danger, then distance and then name, whoever 
     }
   }
 }
+
+// Both have heard rules by which Ann is safe while out of breath. Bob is It, and 2 steps behind
+// her.
+fn last_gasp(breath: child.Breath) -> (Playground, Id) {
+  var (game, ann, bob) = pair_apart(2)
+  game.teach([ann, bob], "anyone out of breath is safe")
+  game.teach([ann, bob], "anyone keeps the ball")
+  game.children[0].spend_breath(100 - breath)
+  game.children[1].it_since = 0
+  _ = game.say(bob, "chase ann")
+  (game, ann)
+}
+
+test "advice to get out of breath still works when the next tick has given some back" {
+  (breath, advice) = each(
+    (56, "To turn it: repeat 2 (30 breath)."),
+    (57, "To turn it: repeat 1 (40 breath)."),
+    (59, "To turn it: repeat 1 (40 breath)."),
+    (66, "To turn it: repeat 1 (40 breath)."),
+  )
+  var (game, ann) = last_gasp(breath)
+  expect game.say(ann, "ask").lines().last() == advice
+  _ = game.say(ann, "insist")
+  game.wait(1)
+  expect game.read(ann).lines().has("Bob catches you, but you're safe.")
+}
+
+test "a repeat that one tick's breath would undo isn't advised, and so is held back" {
+  var (game, ann) = last_gasp(67)
+  expect game.say(ann, "ask").lines().last() == "No repeat would turn it now."
+  game.children[0].spend_breath(10)
+  game.expect_only_reply(
+    ann,
+    "repeat 2",
+    `Everyone in earshot has heard rule 2, "anyone keeps the ball", so you save your breath.`,
+  )
+}
