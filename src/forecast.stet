@@ -98,18 +98,20 @@ spec fn stands_like(now: Child, was: Child) -> Bool {
 }
 
 // I've heard the rule and can afford it, and repeating it leaves the two of us as `paid` and
-// `told`.
+// `told`, once I've got `regained` breath back.
 pub spec fn repeat_leaves(
   repeated: Rule,
   me: Child,
   other: Child,
   paid: Child,
   told: Child,
+  regained: Int,
 ) -> Bool {
   me.knows(repeated.number)
+    and price(repeated.terms) <= me.breath
     and stands_like(paid, me)
     and stands_like(told, other)
-    and paid.breath == me.breath - price(repeated.terms)
+    and paid.breath == me.breath - price(repeated.terms) + regained
     and told.breath == other.breath
     and every number: Number {
       paid.knows(number) == me.knows(number)
@@ -123,15 +125,18 @@ pub fn advise(book: Rulebook, me: Child, other: Child) -> Advice {
   claim (result is :nothing_at_stake) == not (challenges(me, other) or challenges(other, me))
   claim (result is :not_needed) == would_win(book, me, other)
 
-  // The advised repeat is one that I can make, and it works.
+  // The advised repeat is one that I can make.
   claim if result is :repeat(best) {
     book.rules.has(best) and me.knows(best.number) and price(best.terms) <= me.breath
   }
 
+  // It works, and goes on working whatever breath the next tick gives me.
   claim every paid: Child {
     every told: Child {
-      if result is :repeat(best) and repeat_leaves(best, me, other, paid, told) {
-        would_win(book, paid, told)
+      every regained in 0..=3 {
+        if result is :repeat(best) and repeat_leaves(best, me, other, paid, told, regained) {
+          would_win(book, paid, told)
+        }
       }
     }
   }
@@ -140,7 +145,7 @@ pub fn advise(book: Rulebook, me: Child, other: Child) -> Advice {
   claim every paid: Child {
     every told: Child {
       every each in book.rules {
-        if repeat_leaves(each, me, other, paid, told) and would_win(book, paid, told) {
+        if repeat_leaves(each, me, other, paid, told, 0) and would_win(book, paid, told) {
           result is not :hopeless
             and if result is :repeat(best) {
               (price(best.terms), each.number) <= (price(each.terms), best.number)
@@ -169,7 +174,7 @@ pub fn advise(book: Rulebook, me: Child, other: Child) -> Advice {
   prove every paid: Child {
     every told: Child {
       every each in book.rules {
-        if repeat_leaves(each, me, other, paid, told) {
+        if repeat_leaves(each, me, other, paid, told, 0) {
           turning.has(each) == would_win(book, paid, told)
         }
       }
@@ -193,7 +198,7 @@ proof fn point_foresees(
   question: Question,
   is_about_me: Bool,
 ) {
-  require book.rules.has(repeated) and repeat_leaves(repeated, me, other, paid, told)
+  require book.rules.has(repeated) and repeat_leaves(repeated, me, other, paid, told, 0)
 
   spec about = if is_about_me { paid } else { told }
   spec rest = if is_about_me { told } else { paid }
@@ -228,7 +233,7 @@ proof fn points_foresee(
   paid: Child,
   told: Child,
 ) {
-  require book.rules.has(repeated) and repeat_leaves(repeated, me, other, paid, told)
+  require book.rules.has(repeated) and repeat_leaves(repeated, me, other, paid, told, 0)
   require challenges(me, other) or challenges(other, me)
 
   claim would_win(book, paid, told)

@@ -113,7 +113,7 @@ fn Playground.spread(edit self, at: Int, said: Utterance) -> Shout fails TooLitt
   // A repeat leaves the shouter and each other child as advice supposes that it will.
   claim if succeeds and shouter.knows(result.rule.number) {
     every i, was in old @children {
-      i == at or forecast.repeat_leaves(result.rule, shouter, was, @children[at], @children[i])
+      i == at or forecast.repeat_leaves(result.rule, shouter, was, @children[at], @children[i], 0)
     }
   }
 
