@@ -1,10 +1,7 @@
 # Notes
 
 ## Open questions about the spec
-- Should an advised repeat be held back when it's news to nobody? Advice may name a rule that everyone
-  in earshot has heard, because paying for it leaves me out of breath and that turns the meeting.
-  Holding it back would break rule 10, so for now it's made and paid for, whether or not I asked. To
-  hold back those too, `ask`, `insist` and the warning would have to stop offering them.
+None.
 
 ## Rules that must always hold
 1. Nobody is bound by a rule they haven't heard. A meeting is settled only by rules that both
@@ -20,7 +17,7 @@
    Everyone, in any case.
 9. No connection keeps a seat for over a minute without joining the game.
 10. A forecast is what would really happen if we met as we are, by the same rules. Its advice, taken
-    at once, turns it my way.
+    at once, turns it my way, and one tick of my own breath can't undo that.
 11. No forecast, advice or trace shows me the number or words of a rule that I haven't heard, and no
     such rule shapes a forecast or advice.
 12. `ask`, `look` and `trace` change nothing in the game, and nobody else is told of them.

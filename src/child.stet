@@ -5,6 +5,7 @@ import ./rulebook { Number }
 
 pub const full_breath = 100
 pub const out_of_breath_below = 30
+pub const breath_at_rest = 3  // what a tick gives a child who stands still
 
 pub type Breath = Int where 0 <= it <= full_breath
 
@@ -130,7 +131,7 @@ pub fn Child.spend_breath(edit self, amount: Size) {
 pub fn Child.breathe(edit self) {
   claim @breath == min(old @breath + if @is_moving or @is_hopping { 1 } else { 3 }, 100)
 
-  @breath = min(@breath + if @gait() == :still { 3 } else { 1 }, full_breath)
+  @breath = min(@breath + if @gait() == :still { breath_at_rest } else { 1 }, full_breath)
 }
 
 // Writes a name in its one spelling, such as "Ann". Returns none unless it's 2 to 12 letters, which

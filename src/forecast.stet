@@ -141,15 +141,21 @@ pub fn advise(book: Rulebook, me: Child, other: Child) -> Advice {
     }
   }
 
-  // If any repeat would turn the meeting, the cheapest is advised, and then the newest.
+  // If any repeat would turn the meeting, both at once and with 3 more breath, the cheapest is
+  // advised, and then the newest.
   claim every paid: Child {
-    every told: Child {
-      every each in book.rules {
-        if repeat_leaves(each, me, other, paid, told, 0) and would_win(book, paid, told) {
-          result is not :hopeless
-            and if result is :repeat(best) {
-              (price(best.terms), each.number) <= (price(each.terms), best.number)
-            }
+    every rested: Child {
+      every told: Child {
+        every each in book.rules {
+          if repeat_leaves(each, me, other, paid, told, 0)
+              and would_win(book, paid, told)
+              and repeat_leaves(each, me, other, rested, told, 3)
+              and would_win(book, rested, told) {
+            result is not :hopeless
+              and if result is :repeat(best) {
+                (price(best.terms), each.number) <= (price(each.terms), best.number)
+              }
+          }
         }
       }
     }
@@ -159,28 +165,36 @@ pub fn advise(book: Rulebook, me: Child, other: Child) -> Advice {
   if ahead.goes_my_way() { return :not_needed }
 
   // There can be thousands of rules, so the meeting isn't settled afresh for each. Even one that
-  // they both know may turn it, by leaving me out of breath.
+  // they both know may turn it, by leaving me out of breath. I get a tick's breath back before any
+  // real meeting, so it has to work with that too.
   with_breath = list_points(book, me, other, false)
   without_breath = list_points(book, me, other, true)
   is_heard = is_in_earshot(me.spot, other.spot)
   turning = book.rules.filter(each => {
     left = me.breath - breath_needed(each.terms)
-    points = if left < child.out_of_breath_below { without_breath } else { with_breath }
-    me.knows(each.number)
-      and left >= 0
-      and favor_challenger(points, each, is_heard) == ahead.is_challenger
+    me.knows(each.number) and left >= 0 and [left, left + child.breath_at_rest].all(breath => {
+      points = if breath < child.out_of_breath_below { without_breath } else { with_breath }
+      favor_challenger(points, each, is_heard) == ahead.is_challenger
+    })
   })
 
   prove every paid: Child {
     every told: Child {
       every each in book.rules {
-        if repeat_leaves(each, me, other, paid, told, 0) {
-          turning.has(each) == would_win(book, paid, told)
+        every regained in 0..=3 {
+          if repeat_leaves(each, me, other, paid, told, regained) {
+            would_win(book, paid, told)
+              == (favor_challenger(
+                if paid.breath < 30 { without_breath } else { with_breath },
+                each,
+                is_heard,
+              ) == ahead.is_challenger)
+          }
         }
       }
     }
   } by {
-    points_foresee(book, each, me, other, paid, told)
+    points_foresee(book, each, me, other, paid, told, regained)
   }
 
   best = turning.min_by(each => (breath_needed(each.terms), -each.number)) else return :hopeless
@@ -195,10 +209,11 @@ proof fn point_foresees(
   other: Child,
   paid: Child,
   told: Child,
+  regained: Int,
   question: Question,
   is_about_me: Bool,
 ) {
-  require book.rules.has(repeated) and repeat_leaves(repeated, me, other, paid, told, 0)
+  require book.rules.has(repeated) and repeat_leaves(repeated, me, other, paid, told, regained)
 
   spec about = if is_about_me { paid } else { told }
   spec rest = if is_about_me { told } else { paid }
@@ -232,8 +247,9 @@ proof fn points_foresee(
   other: Child,
   paid: Child,
   told: Child,
+  regained: Int,
 ) {
-  require book.rules.has(repeated) and repeat_leaves(repeated, me, other, paid, told, 0)
+  require book.rules.has(repeated) and repeat_leaves(repeated, me, other, paid, told, regained)
   require challenges(me, other) or challenges(other, me)
 
   claim would_win(book, paid, told)
@@ -244,9 +260,19 @@ proof fn points_foresee(
     ) == challenges(me, other))
 
   if me.is_it() or other.is_it() {
-    point_foresees(book, repeated, me, other, paid, told, :can_tag, me.is_it())
-    point_foresees(book, repeated, me, other, paid, told, :is_safe, other.is_it())
+    point_foresees(book, repeated, me, other, paid, told, regained, :can_tag, me.is_it())
+    point_foresees(book, repeated, me, other, paid, told, regained, :is_safe, other.is_it())
   } else {
-    point_foresees(book, repeated, me, other, paid, told, :keeps_ball, me.ball is not none)
+    point_foresees(
+      book,
+      repeated,
+      me,
+      other,
+      paid,
+      told,
+      regained,
+      :keeps_ball,
+      me.ball is not none,
+    )
   }
 }

@@ -1013,7 +1013,8 @@ test "a repeat may turn a meeting just by using up breath, down to the last of i
   (breath, advice) = each(
     (70, "No repeat would turn it now."),
     (60, "To turn it: repeat 1 (40 breath)."),
-    (59, "To turn it: repeat 2 (30 breath)."),
+    (59, "To turn it: repeat 1 (40 breath)."),
+    (56, "To turn it: repeat 2 (30 breath)."),
     (30, "To turn it: repeat 2 (30 breath)."),
   )
   var (game, ann, bob) = stand_off()
@@ -1368,17 +1369,27 @@ table foretold(headline: Str) -> Str {
   else                                         => "That's no headline."
 }
 
-// Really repeats each rule and then meets. Returns the number and cost of the best that worked.
-// It shouts directly, so that what it finds doesn't depend on which repeats a command lets through.
+// Gives Ann 3 more breath, and changes nothing else.
+fn after_a_breath(take game: Playground) -> Playground {
+  edit ann = game.children[0]
+  gait = (replace(edit ann.is_moving, false), replace(edit ann.is_hopping, false))
+  ann.breathe()
+  ann.is_moving = gait.0
+  ann.is_hopping = gait.1
+  game
+}
+
+// Really repeats each rule and then meets, both at once and with 3 more breath. Returns the number
+// and cost of the best that worked. It shouts directly, so that what it finds doesn't depend on
+// which repeats a command lets through.
 fn best_repeat(game: Playground, ann: Id) -> (Number, Int)? {
   var best: (Number, Int)? = none
   for known in game.book.rules.filter(each => game.child(ann).knows(each.number)) {
     var trial = copy game
     _ = trial.shout(ann, known.utterance()) catch TooLittleBreath(_) { continue }
     cost = game.child(ann).breath - trial.child(ann).breath
-    if play_out(trial)?.went_her_way == true and cost <= (best?.1 else cost) {
-      best = (known.number, cost)
-    }
+    works = [trial, after_a_breath(trial)].all(scene => play_out(scene)?.went_her_way == true)
+    if works and cost <= (best?.1 else cost) { best = (known.number, cost) }
   }
 
   best
