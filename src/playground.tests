@@ -1755,3 +1755,23 @@ test "a repeat that one tick's breath would undo isn't advised, and so is held b
     `Everyone in earshot has heard rule 2, "anyone keeps the ball", so you save your breath.`,
   )
 }
+
+test "a forecast goes by the gait that I've just asked for" {
+  var (game, ann, bob) = pair_apart(4)
+  game.teach([ann, bob], "anyone running is safe")
+  game.children[0].is_moving = true
+  game.children[1].it_since = 0
+  _ = game.say(ann, "stop")
+  expect game.say(ann, "ask bob").lines()[1] == "Bob would tag you."
+  expect game.say(ann, "look").contains("on the grass, standing still. Breath")
+  _ = game.say(ann, "go west")
+  expect game.say(ann, "ask bob").lines()[1] == "You would be safe."
+}
+
+test "a player who drops the ball that they were fetching stands still at once" {
+  var (game, ann) = ball_game()
+  _ = game.say(ann, "fetch")
+  game.wait(4)
+  expect game.say(ann, "drop").ends_with("You drop the ball.")
+  expect game.say(ann, "look").contains("on the tarmac, standing still. Breath")
+}
