@@ -1775,3 +1775,41 @@ test "a player who drops the ball that they were fetching stands still at once" 
   expect game.say(ann, "drop").ends_with("You drop the ball.")
   expect game.say(ann, "look").contains("on the tarmac, standing still. Breath")
 }
+
+table Steer | line: Str {
+  stop      | "stop"
+  hop       | "hop"
+  run       | "run"
+  north     | "go north"
+  east      | "go east"
+  meadow    | "go meadow"
+  chase     | "chase bob"
+  flee      | "flee"
+  fetch     | "fetch"
+  drop      | "drop"
+}
+
+type Pause = Int where 0 <= it <= 8
+type Leg { steer: Steer, is_stunned: Bool, ticks: Pause }
+
+test "a command leaves a player in the gait that the next tick's meetings would find them in" (
+  legs: [Leg; 16],
+) {
+  var (game, ann, bob) = pair_apart(6)
+  game.teach([ann, bob], "anyone is safe")
+  game.children[1].it_since = 0
+  for x in [12, 14] {
+    game.loose_balls.push(LooseBall { ball: Ball { goal: :yard }, spot: Spot { x, y: 8 } })
+  }
+
+  for Leg { steer, is_stunned, ticks } in legs {
+    if is_stunned { game.children[0].stuck_until = game.now + 4 }
+    game.wait(ticks)
+    order = game.child(ann).order
+    _ = game.say(ann, steer.line)
+    if steer == :drop and game.child(ann).order == order { continue }  // It didn't steer her.
+    var next = copy game
+    next.tick()
+    expect game.child(ann).gait() == next.child(ann).gait()
+  }
+}
