@@ -33,6 +33,9 @@ None.
 - A player starts at the gate with no rules and no score, and loses both on leaving.
 - `go` reads only its last word, as in `go to the castle`, or its last two if both are directions,
   as in `go north west`.
+- My gait follows each command at once. Unless I'm hopping, I'm running if my order has a step for me
+  in the next tick, and otherwise standing still: after `stop`, a `drop` that ends a fetch, a `go` into
+  the fence, a `flee` with no It in earshot, or any order while I can't move.
 - `nobody` reverses a rule's effect. `anybody`, `everyone`, `everybody`, `who is`, `when`, `while`,
   `can't` and `isn't` are understood too. A rule's wording is kept in lower case, without punctuation.
 - `unless` counts as a condition, and where it's met the rule says nothing. So "anyone on the grass is

@@ -79,7 +79,7 @@ fn Playground.deliver_ball(edit self, at: Int) {
 pub fn Playground.drop_ball(edit self, id: Id) -> Bool {
   edit carrier = @children[@position_of(id)]
   ball = carrier.ball.take() else return false
-  if carrier.order == :fetch { carrier.order = :stay }
   @loose_balls.push(LooseBall { ball, spot: carrier.spot })
+  if carrier.order == :fetch { @give_order(id, :stay) }
   true
 }

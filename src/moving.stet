@@ -2,16 +2,26 @@
 part of playground
 
 pub fn Playground.give_order(edit self, id: Id, order: Order) {
-  @children[@position_of(id)].order = order
+  at = @position_of(id)
+  @children[at].order = order
+  @take_up_gait(at, @now + 1)
 }
 
 pub fn Playground.set_hopping(edit self, id: Id, is_hopping: Bool) {
-  @children[@position_of(id)].is_hopping = is_hopping
+  at = @position_of(id)
+  @children[at].is_hopping = is_hopping
+  @take_up_gait(at, @now + 1)
 }
 
-// Where a child's order takes them next, or none if it keeps them where they are.
-fn Playground.next_step(self, mover: Child) -> Spot? {
-  if mover.is_stuck(@now) { return none }
+// A child is on the move if their order has a step for them in that tick. A command comes between
+// ticks, so it looks to the next.
+fn Playground.take_up_gait(edit self, at: Int, tick: Int) {
+  @children[at].is_moving = @next_step(@children[at], tick) is not none
+}
+
+// Where a child's order takes them in that tick, or none if it keeps them where they are.
+fn Playground.next_step(self, mover: Child, tick: Int) -> Spot? {
+  if mover.is_stuck(tick) { return none }
   match mover.order {
     :stay => none
     :head(direction) => mover.spot.step(direction)
@@ -48,9 +58,9 @@ fn Playground.ending(self, mover: Child) -> Text? {
 }
 
 fn Playground.move(edit self, at: Int) {
-  @children[at].is_moving = @next_step(@children[at]) is not none
+  @take_up_gait(at, @now)
   for _ in 0..@children[at].pace(@now) {
-    if @next_step(@children[at]) is some(spot) { @children[at].spot = spot }
+    if @next_step(@children[at], @now) is some(spot) { @children[at].spot = spot }
   }
 
   if @ending(@children[at]) is some(line) {

@@ -731,7 +731,7 @@ test "look shows the ground nearby, and all that rules can ask about those in ea
     "You're at the meadow: on the grass, standing still, holding a ball. Breath 100, score 0.",
     "Your ball is for the yard, 26 steps southeast.",
     "In earshot:",
-    "  Ann, 2 steps west: It, on the grass, standing still. Ann would tag you.",
+    "  Ann, 2 steps west: It, on the grass, running. Ann would tag you.",
   ]
 }
 
