@@ -1813,3 +1813,21 @@ test "a command leaves a player in the gait that the next tick's meetings would 
     expect game.child(ann).gait() == next.child(ann).gait()
   }
 }
+
+test "a step from the orchard is near the orchard, for look, who, trace and scores" {
+  var (game, ann, bob) = face_off([("both", "anyone is safe")])
+  author = game.children[2].id
+  game.children[0].spot = Spot { x: 52, y: 30 }
+  game.children[1].spot = Spot { x: 54, y: 30 }
+  expect game.say(bob, "look").contains("You're near the orchard:")
+  expect game.say(bob, "who").contains("Bob (orchard, player)")
+  expect game.say(ann, "trace 1").lines().has("  orchard: 2 of 2")
+  game.wait(1)
+  expect game.read(author).starts_with("Word has reached the orchard:")
+}
+
+test "between two places, look names the nearer, or else the one that go lists first" {
+  (x, place) = each((27, "meadow"), (29, "meadow"), (30, "lawn"))
+  var game = Playground.empty(1)
+  expect game.say(game.put("Ann", Spot { x, y: 5 }), "look").contains("You're near the {place}:")
+}
