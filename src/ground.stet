@@ -91,6 +91,16 @@ test "stepping toward a spot gets there by a shortest way" (start: Spot, goal: S
   expect spot == goal and spot.step_toward(goal) is none
 }
 
+test "from every spot, the nearest place is the first that takes the fewest steps to set foot in" {
+  spots = List.filled_by(width * height, i => Spot { x: i % width, y: i / width })
+  grounds = Place.all.map(place => spots.filter(spot => place.covers(spot)))
+  for spot in spots {
+    steps = grounds.map(inside => inside.map(other => spot.steps_to(other)).min())
+    fewest = steps.filter_map(count => count).min()
+    expect Int(spot.nearest_place()) == steps.find(fewest)
+  }
+}
+
 test "places don't overlap" (spot: Spot) {
   expect Place.all.count(place => place.covers(spot)) <= 1
 }
