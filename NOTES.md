@@ -80,7 +80,10 @@ None.
 - There are eight balls. Only a child who is fetching picks one up. One that scores is thrown in
   again somewhere else, and one whose holder leaves stays where it was.
 - A rule scores only if it overturned the usual outcome or beat another rule, and only while its
-  author is playing. A meeting between places counts for the nearest one.
+  author is playing. A meeting between places counts for the one nearest the child who is caught, or
+  who has the ball.
+- The nearest place, for scores, `look`, `who` and `trace`, is the one that takes the fewest steps to
+  set foot in, with ties in the order that `go` lists them. `go` heads for a place's middle.
 - A computer-run child goes home after 3 to 15 minutes, and a newcomer who has heard nothing comes in.
 - A tick that fails is logged and undone, and the next is tried.
 - The server holds 100 connections. It drops one that sends a line over 512 bytes, falls 64 KB behind,

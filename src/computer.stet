@@ -74,6 +74,12 @@ fn Playground.gait_for(self, me: Child, question: Question, surface: Surface) ->
   )
 }
 
+// A child runs for a place's middle, so it's the nearest middle that counts, unless they're in one.
+fn refuge_from(spot: Spot) -> Place {
+  Place.all.min_by(place => (not place.covers(spot), spot.steps_to(place.middle())))
+    else panic("there are places")
+}
+
 fn Playground.seek_safety(edit self, at: Int) {
   proved require 0 <= at < @children.size and @children[at].mind != :player
   claim @is_no_fresher_than(old self)
@@ -87,7 +93,7 @@ fn Playground.seek_safety(edit self, at: Int) {
       @children[at].is_hopping = gait == :hopping
     }
     none => {
-      place = me.spot.nearest_place()
+      place = refuge_from(me.spot)
       is_haven = me.spot.steps_to(place.middle()) <= 12
         and @gait_for(me, :is_safe, place.surface) is not none
       @children[at].order = if is_haven { :go_to(place.middle()) } else { :flee }

@@ -80,9 +80,21 @@ pub fn Spot.surface(self) -> Surface {
   Place.all.first_where(place => place.covers(self))?.surface else :tarmac
 }
 
+// The most that so many steps can do is to bring each coordinate that much closer to the middle's.
+fn Spot.can_reach(self, place: Place, steps: Int) -> Bool {
+  place.covers(Spot {
+    x: place.x.clamp(@x - steps, @x + steps),
+    y: place.y.clamp(@y - steps, @y + steps),
+  })
+}
+
+// The place that takes the fewest steps to set foot in. A tie goes to the one that's listed first.
 pub fn Spot.nearest_place(self) -> Place {
-  Place.all.min_by(place => (not place.covers(self), @steps_to(place.middle())))
-    else panic("there are places")
+  var steps = 0
+  loop {
+    if Place.all.first_where(place => @can_reach(place, steps)) is some(place) { return place }
+    steps += 1
+  }
 }
 
 test "stepping toward a spot gets there by a shortest way" (start: Spot, goal: Spot) {

@@ -177,8 +177,9 @@ pub fn rules(game: Playground, viewer: Child, page: Int) -> Text {
 // Shows how far a rule has got.
 pub fn spread_of(game: Playground, viewer: Child, traced: Rule) -> Text {
   var text = "Heard by {share_who_know(game.children, traced)} children: {traced.quoted()}."
+  by_place = game.children.group_by(each => each.spot.nearest_place())
   for place in Place.all {
-    there = game.children.filter(each => each.spot.nearest_place() == place)
+    there = by_place.get(place) else []
     text.add("\n  {place.name}: {share_who_know(there, traced)}")
     if viewer.conquests.value.has((traced.number, place)) { text.add(" (scored)") }
   }
