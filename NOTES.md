@@ -1,7 +1,11 @@
 # Notes
 
 ## Open questions about the spec
-None.
+- Should a warning be given again if a meeting in the same tick outdates its advice? Warnings come
+  before meetings, so I can be advised to repeat "anyone holding a ball is safe" and then lose my ball.
+  For now it isn't. `repeat` does as I say, and `ask` and `insist` work the advice out afresh.
+- Should a computer-run child who runs for safety pick the place with the nearest edge? For now it's
+  the nearest middle, since that's where they head.
 
 ## Rules that must always hold
 1. Nobody is bound by a rule they haven't heard. A meeting is settled only by rules that both

@@ -1,4 +1,6 @@
 # Reviews
+The owner has settled every question in the two reviews below. The first review's 1, 3 and 4 and the
+second's 1 and 2 have been mended, and the rest stand as they are.
 
 ## 2027-01-07, at 3aabfc8
 **No bug found.**
