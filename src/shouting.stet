@@ -215,6 +215,9 @@ pub fn Playground.needless_repeat(self, me: Child, terms: Terms) -> Rule? {
   claim if result is some(known) { @book.rules.has(known) and mean_the_same(known.terms, terms) }
 
   known = try @book.equivalent_of(terms)
+  prove every each in @book.rules {
+    mean_the_same(each.terms, terms) == (each.number == known.number)
+  }
 
   // The player is in their own earshot, so it's news if they haven't heard it themselves.
   is_news =
