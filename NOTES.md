@@ -1,12 +1,5 @@
 # Notes
 
-## Open questions about the spec
-- Should a warning be given again if a meeting in the same tick outdates its advice? Warnings come
-  before meetings, so I can be advised to repeat "anyone holding a ball is safe" and then lose my ball.
-  For now it isn't. `repeat` does as I say, and `ask` and `insist` work the advice out afresh.
-- Should a computer-run child who runs for safety pick the place with the nearest edge? For now it's
-  the nearest middle, since that's where they head.
-
 ## Rules that must always hold
 1. Nobody is bound by a rule they haven't heard. A meeting is settled only by rules that both
    children know.
@@ -75,6 +68,7 @@
   as when two Its are chasing me and I'm safe only from the nearer.
 - Warnings, and their distances and forecasts, go by where we are once everybody has moved in a tick.
   They come before that tick's meetings. An It who is still counting to three can be chasing me.
+- A warning isn't given again when a meeting outdates its advice.
 - The 15 seconds between one-line warnings are counted for me, whichever Its they're about. A warning
   in earshot doesn't start them.
 - Three children are It. It runs a third faster, and keeps any ball but can't score with it.
@@ -88,6 +82,8 @@
   who has the ball.
 - The nearest place, for scores, `look`, `who` and `trace`, is the one that takes the fewest steps to
   set foot in, with ties in the order that `go` lists them. `go` heads for a place's middle.
+- A computer-run child who runs for safety heads for the nearest middle of a place, even if another
+  place's edge is nearer.
 - A computer-run child goes home after 3 to 15 minutes, and a newcomer who has heard nothing comes in.
 - A tick that fails is logged and undone, and the next is tried.
 - The server holds 100 connections. It drops one that sends a line over 512 bytes, falls 64 KB behind,
