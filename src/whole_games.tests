@@ -1,6 +1,9 @@
 // Plays whole games of generated commands, and checks NOTES.md's rules from the outside: by what
 // players are told, and what they could see.
-import ./child { Child }
+import ./child { Child, Id }
+import ./commands
+import ./ground { Place }
+import ./playground { Playground }
 import ./rule { Fact }
 
 type Seat = Int where 0 <= it < 3
@@ -42,7 +45,7 @@ type Game {
 fn Game.enter(edit self, seat: Seat, line: Str) {
   id = @seats[seat] else return
   before = copy @ground
-  run(edit @ground, id, line)
+  commands.run(edit @ground, id, line)
   if line.words().first() is some("ask" | "look" | "trace") {
     var after = copy @ground
     expect after.take_notices().map(notice => notice.to) == [id]
