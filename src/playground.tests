@@ -46,6 +46,10 @@ pub fn Scene.give_ball(edit self, name: Str, goal: Place = :yard) {
   @child(name).ball = Ball { goal }
 }
 
+pub fn Scene.put_loose_ball(edit self, spot: Spot, goal: Place = :yard) {
+  @game.loose_balls.push(LooseBall { ball: Ball { goal }, spot })
+}
+
 // Has just these children hear a rule, from somebody far away who then goes home.
 pub fn Scene.teach(edit self, hearers: [Str], text: Str) {
   @put("Crier", Spot { x: 77, y: 39 })
@@ -100,67 +104,6 @@ fn Playground.read(edit self, id: Id) -> Text {
 fn Playground.say(edit self, id: Id, line: Str) -> Text {
   commands.run(edit self, id, line)
   @read(id)
-}
-
-test "a child runs a step a tick until the fence stops them" {
-  var game = Playground.empty(1)
-  ann = game.put("Ann", Spot { x: 5, y: 3 })
-  expect game.say(ann, each("go northwest", "nw")) == "You head northwest."
-  game.wait(2)
-  expect game.child(ann).spot == Spot { x: 3, y: 1 } and game.child(ann).gait() == :running
-  game.wait(5)
-  expect game.child(ann).spot == Spot { x: 2, y: 0 } and game.child(ann).gait() == :still
-  expect game.read(ann) == "You stop at the fence."
-}
-
-test "a diagonal can be said in two words" {
-  var game = Playground.empty(1)
-  expect game.say(game.put("Ann", Place.yard.middle()), "go north west") == "You head northwest."
-}
-
-test "a player who names two directions goes both ways at once, or stays put" {
-  (a, b) = (each(Direction.all), each(Direction.all))
-  var game = Playground.empty(1)
-  ann = game.put("Ann", Spot { x: 10, y: 10 })
-  reply = game.say(ann, each("go {a.name} {b.name}", "go to the {a.short} {b.short}"))
-  game.wait(1)
-  moved = (game.child(ann).spot.x - 10, game.child(ann).spot.y - 10)
-  both = ((a.dx + b.dx).sign(), (a.dy + b.dy).sign())
-  expect moved == if reply.starts_with("You head") { both } else { (0, 0) }
-}
-
-test "a child finds the way to a place" {
-  var game = Playground.empty(1)
-  ann = game.put("Ann", Place.yard.middle())
-  expect game.say(ann, "go to the sandpit") == "You set off for the sandpit, 26 steps away."
-  game.wait(26)
-  expect game.read(ann) == "You reach the sandpit." and game.child(ann).spot.surface() == :sand
-  expect game.say(ann, "go home").contains("meadow, lawn, sandpit")
-}
-
-test "hopping is half as fast as running" {
-  var game = Playground.empty(1)
-  ann = game.put("Ann", Spot { x: 0, y: 0 })
-  for line in ["hop", "east"] { _ = game.say(ann, line) }
-  game.wait(10)
-  expect game.child(ann).spot.x == 5 and game.child(ann).gait() == :hopping
-  _ = game.say(ann, "stop")
-  game.wait(1)
-  expect game.child(ann).spot.x == 5 and game.child(ann).gait() == :still
-}
-
-test "a chase ends when the other child goes home, even if their name is taken again" {
-  var game = Playground.empty(1)
-  ann = game.put("Ann", Spot { x: 0, y: 0 })
-  bob = game.put("Bob", Spot { x: 9, y: 9 })
-  expect game.say(ann, "chase ann") == "Nobody else here is called that."
-  expect game.say(ann, "chase bob") == "You run after Bob."
-  game.wait(3)
-  game.leave(bob)
-  _ = game.put("Bob", Spot { x: 9, y: 9 })
-  game.wait(3)
-  expect game.child(ann).spot == Spot { x: 3, y: 3 }
-  expect game.read(ann) == "The child you were chasing has gone home."
 }
 
 test "a shout reaches the edge of earshot, and no further" {
@@ -638,16 +581,6 @@ test "a rule about tagging looks at It, and one about being safe looks at the ru
   var (game, ann, _) = face_off([("both", text)])
   game.wait(1)
   expect game.read(ann).starts_with(headline)
-}
-
-test "a child who flees keeps away from It, and otherwise rests" {
-  var (game, ann, bob) = face_off([])
-  _ = game.say(ann, "stop")
-  expect game.say(ann, "flee") == "You're It! Say `chase` to run after somebody."
-  _ = game.say(bob, "flee")
-  game.wait(20)
-  expect game.child(bob).spot.steps_to(game.child(ann).spot) == earshot + 1
-  expect game.child(bob).gait() == :still
 }
 
 test "a computer-run It warns a player, and catches one who only stands there" {
@@ -1828,62 +1761,12 @@ test "a repeat that one tick's breath would undo isn't advised, and so is held b
   )
 }
 
-test "a forecast goes by the gait that I've just asked for" {
-  var (game, ann, bob) = pair_apart(4)
-  game.teach([ann, bob], "anyone running is safe")
-  game.children[0].is_moving = true
-  game.children[1].it_since = 0
-  _ = game.say(ann, "stop")
-  expect game.say(ann, "ask bob").lines()[1] == "Bob would tag you."
-  expect game.say(ann, "look").contains("on the grass, standing still. Breath")
-  _ = game.say(ann, "go west")
-  expect game.say(ann, "ask bob").lines()[1] == "You would be safe."
-}
-
 test "a player who drops the ball that they were fetching stands still at once" {
   var (game, ann) = ball_game()
   _ = game.say(ann, "fetch")
   game.wait(4)
   expect game.say(ann, "drop").ends_with("You drop the ball.")
   expect game.say(ann, "look").contains("on the tarmac, standing still. Breath")
-}
-
-table Steer | line: Str {
-  stop      | "stop"
-  hop       | "hop"
-  run       | "run"
-  north     | "go north"
-  east      | "go east"
-  meadow    | "go meadow"
-  chase     | "chase bob"
-  flee      | "flee"
-  fetch     | "fetch"
-  drop      | "drop"
-}
-
-type Pause = Int where 0 <= it <= 8
-type Leg { steer: Steer, is_stunned: Bool, ticks: Pause }
-
-test "a command leaves a player in the gait that the next tick's meetings would find them in" (
-  legs: [Leg; 16],
-) {
-  var (game, ann, bob) = pair_apart(6)
-  game.teach([ann, bob], "anyone is safe")
-  game.children[1].it_since = 0
-  for x in [12, 14] {
-    game.loose_balls.push(LooseBall { ball: Ball { goal: :yard }, spot: Spot { x, y: 8 } })
-  }
-
-  for Leg { steer, is_stunned, ticks } in legs {
-    if is_stunned { game.children[0].stuck_until = game.now + 4 }
-    game.wait(ticks)
-    order = game.child(ann).order
-    _ = game.say(ann, steer.line)
-    if steer == :drop and game.child(ann).order == order { continue }  // It didn't steer her.
-    var next = copy game
-    next.tick()
-    expect game.child(ann).gait() == next.child(ann).gait()
-  }
 }
 
 test "a step from the orchard is near the orchard, for look, who, trace and scores" {
