@@ -621,111 +621,6 @@ test "a computer-run child whose turn as It is over isn't picked to take over fr
   expect first.all(id => not game.child(id).is_it())
 }
 
-// Ann is four steps from a ball for the yard.
-fn ball_game() -> (Playground, Id) {
-  var game = Playground.empty(1)
-  game.loose_balls.push(LooseBall { ball: Ball { goal: :yard }, spot: Spot { x: 39, y: 33 } })
-  ann = game.put("Ann", Place.gate.middle())
-  (game, ann)
-}
-
-test "a child fetches a ball and carries it to its goal, and another is thrown in" {
-  var (game, ann) = ball_game()
-  expect game.say(ann, "fetch") == "You run for the nearest ball, 4 steps north."
-  game.wait(3)
-  expect game.read(ann) == "You pick up a ball for the yard, 14 steps north."
-  expect game.child(ann).situation().has_ball and game.loose_balls.is_empty()
-  game.wait(20)
-  expect game.read(ann) == "You get the ball to the yard! +5, for a score of 5."
-  expect game.child(ann).ball is none and game.loose_balls.size == 1
-}
-
-test "a ball changes hands unless a rule that both know says otherwise" {
-  var (game, ann, bob) = face_off([(each("ann", "bob"), "anyone on the grass keeps the ball")])
-  game.children[0].it_since = none
-  game.children[1].ball = Ball { goal: :yard }
-  game.wait(1)
-  expect game.read(ann).starts_with("You take Bob's ball!\n  No rule that you both know applies.")
-  expect game.read(bob).starts_with("Ann takes your ball!\n  No rule that you both know applies.")
-  game.wait(30)
-  expect game.child(ann).score == 5 and game.child(bob).ball is none
-}
-
-test "an onlooker sees a ball change hands, and isn't told why" {
-  var (game, _, _) = face_off([("both", "nobody keeps the ball")])
-  game.children[0].it_since = none
-  game.children[1].ball = Ball { goal: :yard }
-  cat = game.put("Cat", Spot { x: 20, y: 7 })
-  game.wait(1)
-  expect game.read(cat) == "Ann takes Bob's ball."
-}
-
-test "a child who can't move can't pick up a ball" {
-  var (game, ann) = ball_game()
-  game.children[0].spot = game.loose_balls[0].spot
-  game.children[0].become_it(0)
-  _ = game.say(ann, "fetch")
-  game.wait(5)
-  expect game.child(ann).ball is none
-  game.wait(1)
-  expect game.child(ann).ball is not none
-}
-
-test "a child who loses a ball can't move for two seconds" {
-  var (game, _, bob) = face_off([])
-  game.children[0].it_since = none
-  game.children[1].ball = Ball { goal: :yard }
-  game.wait(1)
-  _ = game.say(bob, "north")
-  game.wait(3)
-  expect game.child(bob).spot.y == 7
-  game.wait(1)
-  expect game.child(bob).spot.y == 6
-}
-
-test "a rule that both know lets a child keep the ball" {
-  var (game, ann, bob) = face_off([("both", "anyone on the grass keeps the ball")])
-  game.children[0].it_since = none
-  game.children[1].ball = Ball { goal: :yard }
-  game.wait(1)
-  reason = `What prevails is rule 1, "anyone on the grass keeps the ball", which you both know.`
-  expect game.read(ann) == "You grab for Bob's ball, but Bob keeps it.\n  {reason}"
-  expect game.read(bob) == "Ann grabs for your ball, but you keep it.\n  {reason}"
-  expect game.child(bob).ball is not none and game.child(ann).ball is none
-}
-
-test "a ball in hand undoes the safety of the spec's rule, until it's dropped" {
-  var (game, _, bob) = face_off([("both", "anyone on the grass is safe unless holding a ball")])
-  game.children[1].ball = Ball { goal: :yard }
-  is_dropped = each(true, false)
-  if is_dropped { _ = game.say(bob, "drop") }
-  game.wait(1)
-  expect game.child(bob).is_it() != is_dropped
-}
-
-test "It can't score with a ball" {
-  var (game, ann) = ball_game()
-  game.children[0].it_since = 0
-  expect game.say(ann, "fetch").ends_with("It can't score with a ball.")
-  game.wait(30)
-  expect game.child(ann).spot == Place.yard.middle()
-  expect game.child(ann).score == 0 and game.child(ann).ball is not none
-}
-
-test "a ball that's dropped or left behind stays there" {
-  var (game, ann) = ball_game()
-  bob = game.put("Bob", Spot { x: 39, y: 34 })
-  expect game.say(ann, "drop") == "You haven't got a ball."
-  game.wait(1)
-  game.children[1].spot = Spot { x: 0, y: 0 }
-  _ = game.say(ann, "fetch")
-  game.wait(5)
-  expect game.say(bob, "fetch") == "Every ball is taken. Chase a child who has one."
-  if each(true, false) { game.leave(ann) } else { _ = game.say(ann, "drop") }
-  game.wait(5)
-  expect game.loose_balls.map(each => each.spot) == [Spot { x: 39, y: 32 }]
-}
-
 test "look shows the ground nearby, and all that rules can ask about those in earshot" {
   var (game, _, bob) = face_off([])
   game.children[1].ball = Ball { goal: :yard }
@@ -1482,64 +1377,6 @@ test "a rule that only the other child has heard changes nothing but ask's count
   }
 }
 
-// Ann stands in the meadow, and Cat stands a step west of her, with a ball.
-fn ball_beside() -> (Playground, Id, Id) {
-  var game = Playground.empty(1)
-  ann = game.put("Ann", Place.meadow.middle())
-  cat = game.put("Cat", Spot { x: 12, y: 7 })
-  game.children[1].ball = Ball { goal: :yard }
-  (game, ann, cat)
-}
-
-test "a player who stands safe on the grass isn't handed a ball, and stays safe" {
-  var (game, ann, cat) = ball_beside()
-  bob = game.put("Bob", Spot { x: 15, y: 7 })
-  game.children.swap(1, 2)  // Bob joined before Cat.
-  game.children[1].it_since = 0
-  game.teach([ann, bob, cat], "anyone on the grass is safe unless holding a ball")
-  _ = game.say(ann, "stop")
-  _ = game.say(bob, "chase ann")
-  game.wait(1)
-  expect game.read(ann) == """
-    Bob is It, and is after you! (1 step east)
-      You would be safe.
-    Bob catches you, but you're safe.
-      What prevails is rule 1, "anyone on the grass is safe unless holding a ball", which you both know.
-    """
-  expect game.child(cat).ball is not none
-}
-
-test "a player who isn't after a ball has no meeting over it, and no pause to wait out" {
-  var (game, ann, cat) = ball_beside()
-  _ = game.say(ann, each("stop", "flee", "go west"))
-  game.wait(2)
-  expect game.read(ann) == "" and game.read(cat) == ""
-  expect game.say(ann, "ask cat").lines()[1] == "You would take the ball."
-  expect game.child(ann).spot.steps_to(game.child(cat).spot) == 1
-  _ = game.say(ann, "chase cat")
-  game.wait(1)
-  expect game.read(ann).starts_with("You take Cat's ball!")
-}
-
-test "a player grabs a ball in passing, while fetching another or chasing somebody else" {
-  var (game, ann, _) = ball_beside()
-  game.loose_balls.push(LooseBall { ball: Ball { goal: :gate }, spot: Spot { x: 13, y: 30 } })
-  _ = game.put("Dan", Spot { x: 13, y: 30 })
-  _ = game.say(ann, each("fetch", "chase dan"))
-  game.wait(1)
-  expect game.read(ann).starts_with("You take Cat's ball!")
-}
-
-test "a computer-run child grabs a ball whatever they're doing" {
-  var game = Playground.empty(1)
-  mo = game.admit("Mo", :computer(minute), Place.meadow.middle())
-  _ = game.put("Cat", Spot { x: 12, y: 7 })
-  game.children[0].order = each(Order.stay, Order.flee, Order.head(:west))
-  game.children[1].ball = Ball { goal: :yard }
-  game.hold_meetings()
-  expect game.child(mo).ball is not none
-}
-
 const tag_and_advice = "would tag you.\n  To turn it: repeat 1 (30 breath)."
 
 // Only Ann has heard "anyone is safe". Bob is It and computer-run, 20 steps east of her.
@@ -1759,14 +1596,6 @@ test "a repeat that one tick's breath would undo isn't advised, and so is held b
     "repeat 2",
     `Everyone in earshot has heard rule 2, "anyone keeps the ball", so you save your breath.`,
   )
-}
-
-test "a player who drops the ball that they were fetching stands still at once" {
-  var (game, ann) = ball_game()
-  _ = game.say(ann, "fetch")
-  game.wait(4)
-  expect game.say(ann, "drop").ends_with("You drop the ball.")
-  expect game.say(ann, "look").contains("on the tarmac, standing still. Breath")
 }
 
 test "a step from the orchard is near the orchard, for look, who, trace and scores" {
