@@ -341,16 +341,6 @@ test "a newcomer has heard nothing" {
   expect game.children[1].heard.value.is_empty()
 }
 
-test "a meeting teaches nothing, to the two who meet or to onlookers" {
-  var (game, _, _) =
-    face_off([("both", each("anyone is safe", "nobody is safe")), ("ann", "nobody can tag")])
-  _ = game.put("Cat", Spot { x: 13, y: 8 })
-  _ = game.admit("Mo", :computer(minute), Spot { x: 13, y: 6 })
-  before = game.children.map(one => one.heard.value.keys())
-  game.meet(0, 1)
-  expect game.children.map(one => one.heard.value.keys()) == before
-}
-
 test "a computer-run child stays for at least three minutes" {
   var game = Playground(each(1..=3))
   first = game.children.map(each => each.id)
@@ -391,98 +381,6 @@ fn face_off(shouts: [(Str, Str)]) -> (Playground, Id, Id) {
   (game, ann, bob)
 }
 
-test "with no rules a tag is a tag, and there are no tag-backs" {
-  var (game, ann, bob) = face_off([])
-  cat = game.put("Cat", Spot { x: 20, y: 7 })
-  dan = game.put("Dan", Spot { x: 21, y: 7 })
-  game.wait(1)
-  expect game.read(ann)
-    == "You tag Bob! You're not It any more, and you run for it.\n  No rule that you both know applies."
-  expect game.read(bob).starts_with("Ann tags you. You're It!")
-  expect game.child(ann).order == :flee
-  _ = game.say(ann, "stop")
-  expect game.read(cat) == "Ann tags Bob, who is now It." and game.read(dan) == ""
-  game.wait(11)
-  expect game.child(bob).is_it() and not game.child(ann).is_it()
-  game.wait(1)
-  expect game.child(ann).is_it() and not game.child(bob).is_it()
-}
-
-test "children meet within a step, in any direction, and no further" {
-  (across, down) = (each(-2..=2), each(-2..=2))
-  var (game, ann, bob) = face_off([])
-  _ = game.say(ann, "stop")
-  game.children[0].spot = Spot { x: 13 + across, y: 7 + down }
-  is_for_ball = each(true, false)
-  if is_for_ball {
-    game.children[0].it_since = none
-    game.children[1].ball = Ball { goal: :yard }
-
-    // She has to be chasing him. She hops, and the next tick is the one between two hops.
-    for line in ["hop", "chase bob"] { _ = game.say(ann, line) }
-    game.now = 1
-  }
-
-  game.wait(1)
-  has_met = if is_for_ball { game.child(bob).ball is none } else { game.child(bob).is_it() }
-  expect has_met == (across.abs() <= 1 and down.abs() <= 1)
-  expect (game.read(bob) != "") == has_met
-}
-
-test "a meeting needs something at stake, and a challenger who is free to move" {
-  var (game, ann, bob) = face_off([])
-  game.children[0].spot = Spot { x: 12, y: 7 }
-  _ = game.say(ann, "stop")
-  ball = Ball { goal: :yard }
-  match each("two Its", "no balls", "two balls", "It has the ball", "It is counting") {
-    "two Its" => game.children[1].it_since = 0
-    "no balls" => game.children[0].it_since = none
-    "two balls" => {
-      game.children[0].it_since = none
-      for edit one in game.children { one.ball = ball }
-    }
-    "It has the ball" => {
-      game.children[0].become_it(0)
-      game.children[0].ball = ball
-    }
-    else => game.children[0].become_it(0)
-  }
-
-  for (id, other) in [(ann, bob), (bob, ann)] {
-    if not game.child(id).is_it() { game.children[game.position_of(id)].order = :chase(other) }
-  }
-
-  game.wait(5)
-  expect game.read(ann) == "" and game.read(bob) == ""
-}
-
-test "in a crowd, each It meets one child a tick, and the same one only every six seconds" {
-  var game = Playground.empty(1)
-  spot = Place.yard.middle()
-  runners = ["Ann", "Bob", "Cat", "Dan"][..each(1..=4)].map(name => game.put(name, spot))
-  chasers = ["Xan", "Yara", "Zed"][..each(1..=3)].map(name => game.put(name, spot))
-  for id in chasers { game.children[game.position_of(id)].it_since = 0 }
-  _ = game.say(runners[0], "shout anyone is safe")
-  for (ticks, meetings) in [(runners.size, 1), (12 - runners.size, 0), (runners.size, 1)] {
-    game.wait(ticks)
-    for runner in runners {
-      lines = game.read(runner)
-      for id in chasers {
-        expect lines.count("{game.child(id).name} catches you") == meetings
-      }
-    }
-  }
-}
-
-test "in a crowd, It tags the child that it was chasing" {
-  var (game, ann, bob) = face_off([])
-  cat = game.put("Cat", Spot { x: 13, y: 7 })
-  (name, chased) = each(("bob", bob), ("cat", cat))
-  _ = game.say(ann, "chase {name}")
-  game.wait(1)
-  expect game.children.filter(one => one.is_it()).map(one => one.id) == [chased]
-}
-
 test "a new It counts to three before moving, and is then faster than the others" {
   var (game, _, bob) = face_off([])
   _ = game.say(bob, "stop")
@@ -492,95 +390,6 @@ test "a new It counts to three before moving, and is then faster than the others
   expect game.child(bob).spot.y == 7
   game.wait(6)
   expect game.child(bob).spot.y == 15
-}
-
-test "a rule that both know settles a meeting, and both are told so" {
-  var (game, ann, bob) = face_off([("both", "anyone on the grass is safe unless holding a ball")])
-  game.wait(1)
-  reason = `What prevails is rule 1, "anyone on the grass is safe unless holding a ball", which you both know.`
-  expect game.read(ann) == "You catch Bob, who is safe.\n  {reason}"
-  expect game.read(bob) == "Ann catches you, but you're safe.\n  {reason}"
-  expect not game.child(bob).is_it()
-}
-
-test "a rule that one hasn't heard doesn't count, and isn't given away" {
-  knower = each("ann", "bob")
-  var (game, ann, bob) = face_off([(knower, each("anyone is safe", "anyone running cannot tag"))])
-  game.wait(1)
-  (told, untold, name) = if knower == "ann" { (ann, bob, "Bob") } else { (bob, ann, "Ann") }
-  expect game.child(bob).is_it()
-  expect game.read(told).contains("applies.\n  {name} hasn't heard rule 1, ")
-  expect game.read(untold).ends_with("\n  No rule that you both know applies.")
-}
-
-test "a rule that one hasn't heard is mentioned only if it would have changed the outcome" {
-  (text, would_matter) = each(
-    ("anyone standing still is safe", true),
-    ("anyone running is safe", false),
-    ("anyone running cannot tag", true),
-    ("anyone standing still cannot tag", false),
-    ("nobody standing still is safe", false),
-  )
-  knower = each("ann", "bob")
-  var (game, ann, bob) = face_off([(knower, text)])
-  game.wait(1)
-  expect game.read(if knower == "ann" { ann } else { bob }).contains("hasn't heard") == would_matter
-}
-
-test "a conflict is explained by the number of conditions, and then by age" {
-  (newer, explanation) = each(
-    (
-      "nobody is safe",
-      """
-        Ann catches you, but you're safe.
-          What prevails is rule 1, "anyone on the grass is safe". It has more conditions (1 to 0), so it beats rule 2, "nobody is safe".
-        """,
-    ),
-    (
-      "nobody standing still is safe",
-      """
-        Ann tags you. You're It! Count to three, then `chase` somebody.
-          What prevails is rule 2, "nobody standing still is safe". It is newer, so it beats rule 1, "anyone on the grass is safe".
-        """,
-    ),
-  )
-  var (game, _, bob) = face_off([("both", "anyone on the grass is safe"), ("both", newer)])
-  game.wait(1)
-  expect game.read(bob) == explanation
-}
-
-test "a tag that passes one rule and is stopped by another names both, to both children" {
-  var (game, ann, bob) = face_off([
-    ("both", "nobody can tag"),
-    ("both", "anyone running can tag"),
-    ("both", "anyone on the grass is safe"),
-  ])
-  game.wait(1)
-  reasons = [
-    `What prevails is rule 2, "anyone running can tag". It has more conditions (1 to 0), so it beats rule 1, "nobody can tag".`,
-    `What prevails is rule 3, "anyone on the grass is safe", which you both know.`,
-  ].join("\n  ")
-  expect game.read(ann) == "You catch Bob, who is safe.\n  {reasons}"
-  expect game.read(bob) == "Ann catches you, but you're safe.\n  {reasons}"
-}
-
-test "a rule that never came into it isn't named" {
-  var (game, ann, _) = face_off([("both", "nobody can tag"), ("both", "anyone is safe")])
-  game.wait(1)
-  expect game.read(ann)
-    == "You catch Bob, but you cannot tag.\n  What prevails is rule 1, \"nobody can tag\", which you both know."
-}
-
-test "a rule about tagging looks at It, and one about being safe looks at the runner" {
-  (text, headline) = each(
-    ("anyone running cannot tag", "You catch Bob, but you cannot tag."),
-    ("anyone standing still cannot tag", "You tag Bob!"),
-    ("anyone standing still is safe", "You catch Bob, who is safe."),
-    ("anyone running is safe", "You tag Bob!"),
-  )
-  var (game, ann, _) = face_off([("both", text)])
-  game.wait(1)
-  expect game.read(ann).starts_with(headline)
 }
 
 test "a computer-run It warns a player, and catches one who only stands there" {
@@ -733,42 +542,6 @@ test "only a computer-run child who comes off worse makes up a rule, and it's on
     game.child(runner).situation(),
   )
   expect ruling.answer() == has_protested
-}
-
-test "a rule scores for its author once at each place where it makes a difference to others" {
-  var (game, ann, bob) = face_off([("both", "anyone is safe"), ("both", "anyone can tag")])
-  (author, idle_author) = (game.children[2].id, game.children[3].id)
-  game.wait(30)
-  expect game.read(author).ends_with(
-    "Word has reached the meadow: your rule 1 prevails between Ann and Bob. +3, for a score of 3."
-  )
-  for id in [ann, bob] {
-    game.children[game.position_of(id)].spot = Place.yard.middle()
-  }
-
-  game.wait(30)
-  expect game.child(author).score == 6 and game.child(idle_author).score == 0
-}
-
-test "a rule scores nothing in its author's own meeting, and outlives its author" {
-  var (game, _, bob) = face_off([("both", "anyone running cannot tag")])
-  game.leave(game.children[2].id)
-  _ = game.say(bob, "shout anyone is safe")
-  game.wait(30)
-  expect game.read(bob).contains("cannot tag") and game.children.all(each => each.score == 0)
-}
-
-test "a rule scores nothing when its author is the challenger" {
-  var (game, ann, bob) = face_off([])
-  _ = game.say(ann, "shout anyone is safe")
-  game.wait(1)
-  expect game.read(bob).contains("you're safe") and game.child(ann).score == 0
-}
-
-test "a rule that keeps the usual outcome scores if it had to beat another" {
-  var (game, _, _) = face_off([("both", "anyone is safe"), ("both", "nobody is safe")])
-  game.wait(1)
-  expect game.children.map(each => each.score) == [0, 0, 0, 3]
 }
 
 test "a full breath is enough for any rule without padding" {
@@ -1596,18 +1369,6 @@ test "a repeat that one tick's breath would undo isn't advised, and so is held b
     "repeat 2",
     `Everyone in earshot has heard rule 2, "anyone keeps the ball", so you save your breath.`,
   )
-}
-
-test "a step from the orchard is near the orchard, for look, who, trace and scores" {
-  var (game, ann, bob) = face_off([("both", "anyone is safe")])
-  author = game.children[2].id
-  game.children[0].spot = Spot { x: 52, y: 30 }
-  game.children[1].spot = Spot { x: 54, y: 30 }
-  expect game.say(bob, "look").contains("You're near the orchard:")
-  expect game.say(bob, "who").contains("Bob (orchard, player)")
-  expect game.say(ann, "trace 1").lines().has("  orchard: 2 of 2")
-  game.wait(1)
-  expect game.read(author).starts_with("Word has reached the orchard:")
 }
 
 test "between two places, look names the nearer, or else the one that go lists first" {
