@@ -31,6 +31,17 @@ pub fn Scene.put(edit self, name: Str, spot: Spot, mind: Mind = :player) {
   @set_breath(name, child.full_breath)
 }
 
+// Lets a player in as the server does: at the gate, and with no breath.
+pub fn Scene.join(edit self, name: Str) {
+  if @game.join(name) is none { panic("the name is taken") }
+}
+
+// Lets a computer-run child in as a tick does, and returns their name.
+pub fn Scene.add_newcomer(edit self) -> Text {
+  @game.add_computer_child(Place.gate.middle())
+  @game.children.last()?.name else panic("somebody has just come in")
+}
+
 pub fn Scene.leave(edit self, name: Str) { @game.leave(@id(name)) }
 
 pub fn Scene.set_breath(edit self, name: Str, breath: child.Breath) {
@@ -106,56 +117,6 @@ fn Playground.say(edit self, id: Id, line: Str) -> Text {
   @read(id)
 }
 
-test "a shout reaches the edge of earshot, and no further" {
-  var game = Playground.empty(1)
-  ann = game.put("Ann", Spot { x: 10, y: 10 })
-  bob = game.put("Bob", Spot { x: 17, y: 3 })
-  cat = game.put("Cat", Spot { x: 10, y: 18 })
-  expect game.say(ann, "shout anyone hopping is safe")
-    == `You shout rule 1, "anyone hopping is safe". It's news to Bob. Breath: 60.`
-  expect game.read(bob) == `Ann shouts rule 1, "anyone hopping is safe".`
-  expect game.read(cat) == "" and not game.child(cat).knows(1)
-  expect game.say(cat, "repeat 1").starts_with("You haven't heard a rule with that number.")
-}
-
-test "a repeat carries a rule on as it was, however it's put" {
-  var game = Playground.empty(1)
-  ann = game.put("Ann", Spot { x: 0, y: 0 })
-  bob = game.put("Bob", Spot { x: 7, y: 0 })
-  cat = game.put("Cat", Spot { x: 14, y: 0 })
-  _ = game.say(ann, "shout anyone hopping is safe")
-  _ = game.read(bob)
-  expect game.say(bob, each("repeat 1", "shout everybody is safe if hopping"))
-    == `You repeat rule 1, "anyone hopping is safe". It's news to Cat. Breath: 60.`
-  expect game.read(cat) == `Bob repeats rule 1, "anyone hopping is safe".`
-  expect game.read(ann) == ""
-}
-
-test "repeat passes on the rule with that number, if the player has heard it, and no other" {
-  var (game, ann, _) =
-    face_off([("ann", "anyone is safe"), ("bob", "nobody is safe"), ("ann", "anyone can tag")])
-  cat = game.put("Cat", game.child(ann).spot)
-  asked = each(0..=4)
-  _ = game.say(ann, "repeat {asked}")
-  for number in 1..=3 {
-    expect game.child(cat).knows(number) == (number == asked and number != 2)
-  }
-}
-
-test "other conditions for the same children make a rule no newer, no stronger and no cheaper" {
-  (short, long) = ("anyone standing still is safe", "anyone is safe unless running or hopping")
-  (first, again, breath) = each((short, long, 60), (long, short, 50))
-  var game = Playground.empty(1)
-  ann = game.put("Ann", Spot { x: 0, y: 0 })
-  bob = game.put("Bob", Spot { x: 0, y: 0 })
-  _ = game.say(ann, "shout {first}")
-  _ = game.read(bob)
-  _ = game.put("Cat", Spot { x: 0, y: 0 })
-  expect game.say(bob, "shout {again}")
-    == "You repeat rule 1, \"{first}\". It's news to Cat. Breath: {breath}."
-  expect game.book.rules.size == 1
-}
-
 test "a computer-run child keeps quiet if their idea is going round in words that cost too much" {
   var game = Playground.empty(1)
   for index, unless in [
@@ -174,113 +135,6 @@ test "a computer-run child keeps quiet if their idea is going round in words tha
   lost = Ruling { question: :is_safe, winner: none, loser: none }
   for _ in 0..1000 { game.protest(mo, lost, game.child(mo).situation()) }
   expect game.child(mo).breath == 40 and game.book.rules.size == 2
-}
-
-test "a rule that two children think of is one rule, until all who know it have gone" {
-  var game = Playground.empty(1)
-  ann = game.put("Ann", Spot { x: 0, y: 0 })
-  bob = game.put("Bob", Spot { x: 50, y: 0 })
-  _ = game.say(ann, "shout anyone hopping is safe")
-  expect game.say(bob, "shout anybody is safe if hopping")
-    .starts_with(`Somebody thought of that first. You repeat rule 1, "anyone hopping is safe".`)
-  game.leave(ann)
-  expect game.book.rules.size == 1
-  game.leave(bob)
-  expect game.say(game.put("Cat", Spot { x: 0, y: 0 }), "shout anybody is safe if hopping")
-    == `You shout rule 2, "anybody is safe if hopping". Nobody is in earshot. Breath: 60.`
-}
-
-test "when a rule dies out, the others keep their words and their ages" {
-  var game = Playground.empty(1)
-  for index, text in ["anyone is safe", "nobody hopping can tag", "nobody is safe"] {
-    _ = game.say(game.put("Crier{index}", Spot { x: 20 * index, y: 0 }), "shout {text}")
-  }
-
-  var expected = copy game.book.rules
-  gone = each(0..3)
-  _ = expected.remove(gone)
-  game.leave(game.children[gone].id)
-  expect game.book.rules == expected and game.book.next_number == 4
-}
-
-test "a child without the breath can't shout until they've got it back, and is slow" {
-  var game = Playground.empty(1)
-  ann = game.put("Ann", Spot { x: 0, y: 0 })
-  expect game.say(ann, "shout anyone on the grass is safe unless holding a ball").ends_with("50.")
-  _ = game.put("Bob", Spot { x: 0, y: 7 })
-  expect game.say(ann, "repeat 1").ends_with("Breath: 0.")
-  expect game.say(ann, "shout anyone is safe").starts_with("That takes 30 breath, and you have 0.")
-  _ = game.say(ann, "east")
-  game.wait(6)
-  expect game.child(ann).spot.x == 3 and game.child(ann).breath == 6
-  _ = game.say(ann, "stop")
-  game.wait(8)
-  expect game.say(ann, "shout anyone is safe").starts_with("You shout rule 2")
-}
-
-test "a player arrives with no breath, and a computer-run child with all of it" {
-  var game = Playground.empty(1)
-  ann = game.join("Ann") else panic("the name is free")
-  expect game.say(ann, "look").contains(
-    "You're at the gate: on the tarmac, standing still, out of breath. Breath 0, score 0."
-  )
-  expect game.say(ann, "shout anyone is safe")
-    == "That takes 30 breath, and you have 0. Stand still to get it back sooner."
-  expect game.book.rules.is_empty()
-
-  game.add_computer_child(Place.gate.middle())
-  expect game.children[1].breath == 100
-}
-
-test "a new player who stands still gets their breath at the usual rate" {
-  var game = Playground.empty(1)
-  ann = game.join("Ann") else panic("the name is free")
-  game.wait(9)
-  expect game.say(ann, "look").contains("standing still, out of breath. Breath 27,")
-  game.wait(1)
-  expect game.say(ann, "look").contains("standing still. Breath 30,")
-  game.wait(3)
-  expect game.say(ann, "shout anyone holding a ball is safe")
-    .starts_with("That takes 40 breath, and you have 39.")
-  game.wait(1)
-  expect game.say(ann, "shout anyone holding a ball is safe")
-    == `You shout rule 1, "anyone holding a ball is safe". Nobody is in earshot. Breath: 2.`
-}
-
-test "a new player who runs off at once is slow" {
-  var game = Playground.empty(1)
-  ann = game.join("Ann") else panic("the name is free")
-  _ = game.say(ann, "go north")
-  game.wait(10)
-  expect game.child(ann).spot.steps_to(Place.gate.middle()) == 5 and game.child(ann).breath == 10
-}
-
-test "a player who keeps leaving and coming back never has the breath to shout" {
-  var game = Playground.empty(1)
-  ann = game.put("Ann", Place.gate.middle())
-  effects = ["is safe", "is not safe", "can tag", "cannot tag"]
-  rules = ["", "not "].flat_map(turn => Fact.all.flat_map(fact => {
-    effects.map(effect => "anyone {turn}{fact.words} {effect}")
-  }))
-
-  for visit, text in rules[..50] {
-    bob = game.join("Bob") else panic("the name is free")
-    game.wait(visit % 3)
-    expect game.say(bob, "shout {text}")
-      .starts_with("That takes 40 breath, and you have {3 * (visit % 3)}.")
-    game.leave(bob)
-  }
-
-  expect game.read(ann) == "" and game.book.next_number == 1
-}
-
-test "a child is out of breath under 30, for the rules and for their speed" {
-  (breath, is_out) = each((29, true), (30, false))
-  var game = Playground.empty(1)
-  ann = game.put("Ann", Spot { x: 0, y: 0 })
-  game.children[0].spend_breath(100 - breath)
-  expect game.say(ann, "look").contains("out of breath") == is_out
-  expect game.child(ann).pace(0) + game.child(ann).pace(1) == if is_out { 1 } else { 2 }
 }
 
 test "nonsense is explained, and costs nothing" {
@@ -327,18 +181,6 @@ test "a player is shown a rule that a computer-run child makes up in earshot" {
   lost = Ruling { question: :is_safe, winner: none, loser: none }
   while game.book.rules.is_empty() { game.protest(mo, lost, game.child(mo).situation()) }
   expect game.read(ann) == "Mo shouts rule 1, \"{game.book.rules[0].wording}\"."
-}
-
-test "a newcomer has heard nothing" {
-  var game = Playground.empty(1)
-  _ = game.say(game.put("Ann", Place.gate.middle()), "shout anyone is safe")
-  if each(true, false) {
-    game.add_computer_child(Place.gate.middle())
-  } else {
-    _ = game.join("Bob")
-  }
-
-  expect game.children[1].heard.value.is_empty()
 }
 
 test "a computer-run child stays for at least three minutes" {
@@ -542,21 +384,6 @@ test "only a computer-run child who comes off worse makes up a rule, and it's on
     game.child(runner).situation(),
   )
   expect ruling.answer() == has_protested
-}
-
-test "a full breath is enough for any rule without padding" {
-  var longest = 0
-  for code in 0..3.pow(Fact.all.size) {
-    conditions = Fact.all.filter_map(fact => match code / 3.pow(Int(fact)) % 3 {
-      0 => none
-      digit => Condition { fact, is_true: digit == 1 }
-    })
-
-    terms = Terms(:is_safe, true, conditions)
-    if terms.flaw() is none { longest = max(longest, breath_needed(terms)) }
-  }
-
-  expect longest == child.full_breath
 }
 
 // Has just these children hear a rule, from somebody who then goes home.

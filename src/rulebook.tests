@@ -1,5 +1,5 @@
 import ./grammar
-import ./rule { Condition, Fact, Question }
+import ./rule { Question, list_shoutable_terms }
 
 test "a rule that's shouted again keeps its first wording, author and age" {
   var book = Rulebook()
@@ -39,15 +39,6 @@ test "there's one rule for each group of children that the vocabulary can pick o
   // with a ball, without one or both, and likewise for breath. Whoever keeps a ball has one.
   (question, groups) = each((Question.is_safe, 15 * 7 * 3 * 3), (Question.keeps_ball, 15 * 7 * 3))
   var book = Rulebook()
-  for code in 0..3.pow(Fact.all.size) {
-    conditions = Fact.all.filter_map(fact => match code / 3.pow(Int(fact)) % 3 {
-      0 => none
-      digit => Condition { fact, is_true: digit == 1 }
-    })
-
-    terms = Terms(question, true, conditions)
-    if terms.flaw() is none { _ = book.record(grammar.utter(terms), none) }
-  }
-
+  for terms in list_shoutable_terms(question) { _ = book.record(grammar.utter(terms), none) }
   expect book.rules.size == groups
 }
