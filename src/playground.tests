@@ -10,6 +10,9 @@ pub const computer: Mind = :computer(10 * minute)
 // There are no children and no balls.
 pub fn Scene.new() -> Scene { Scene { game: Playground.empty(1) } }
 
+// The game that the server starts with this seed.
+pub fn Scene.from_seed(seed: Int) -> Scene { Scene { game: Playground(seed) } }
+
 // Where the child comes in the order of joining, which is the order in which children act.
 fn Scene.position(self, name: Str) -> Int {
   @game.children.find_where(each => each.name == name) else panic("{name} isn't in the scene")
@@ -117,26 +120,6 @@ fn Playground.say(edit self, id: Id, line: Str) -> Text {
   @read(id)
 }
 
-test "a computer-run child keeps quiet if their idea is going round in words that cost too much" {
-  var game = Playground.empty(1)
-  for index, unless in [
-    "running or hopping",
-    "on the grass or on the sand or on the climbing frame",
-  ] {
-    _ = game.say(
-      game.put("Crier{index}", Spot { x: 70, y: 0 }),
-      "shout anyone is safe unless {unless}",
-    )
-  }
-
-  // Mo can afford one condition. All that's true of Mo is "standing still" and "on the tarmac".
-  mo = game.admit("Mo", :computer(minute), Spot { x: 0, y: 0 })
-  game.children[2].spend_breath(60)
-  lost = Ruling { question: :is_safe, winner: none, loser: none }
-  for _ in 0..1000 { game.protest(mo, lost, game.child(mo).situation()) }
-  expect game.child(mo).breath == 40 and game.book.rules.size == 2
-}
-
 test "nonsense is explained, and costs nothing" {
   var game = Playground.empty(1)
   ann = game.put("Ann", Spot { x: 0, y: 0 })
@@ -146,58 +129,6 @@ test "nonsense is explained, and costs nothing" {
   expect game.say(ann, "shout anyone hopping hopping is safe")
     == `No padding! The rule means the same without "hopping".`
   expect game.child(ann).breath == 100 and game.book.rules.is_empty()
-}
-
-test "computer-run children carry a rule to the far corners, in the same words" {
-  var game = Playground(each(1..=5))
-  ann = game.put("Ann", game.children[0].spot)
-  far = [Place.meadow, Place.sandpit, Place.castle, Place.orchard]
-    .filter(place => not is_in_earshot(place.middle(), game.child(ann).spot))
-    .map(place => game.put(place.name, place.middle()))
-  _ = game.say(ann, "shout everybody on the sand is safe while hopping")
-  game.leave(ann)
-  game.wait(5 * minute)
-  for listener in far {
-    expect game.read(listener)
-      .contains(`repeats rule 1, "everybody on the sand is safe while hopping".`)
-  }
-}
-
-test "a computer-run child passes on the rule that they know, and no other" {
-  var game = Playground.empty(1)
-  _ = game.say(game.put("Ann", Spot { x: 70, y: 0 }), "shout anyone is safe")
-  mo = game.admit("Mo", :computer(minute), Spot { x: 0, y: 0 })
-  _ = game.say(game.put("Bob", Spot { x: 0, y: 7 }), "shout anyone can tag")
-  cat = game.put("Cat", Spot { x: 7, y: 0 })
-  for _ in 0..20 { game.pass_on_a_rule(game.position_of(mo)) }
-  expect game.read(cat) == `Mo repeats rule 2, "anyone can tag".`
-  expect not game.child(mo).knows(1) and game.child(mo).breath == 70
-}
-
-test "a player is shown a rule that a computer-run child makes up in earshot" {
-  var game = Playground.empty(1)
-  mo = game.admit("Mo", :computer(minute), Spot { x: 0, y: 0 })
-  ann = game.put("Ann", Spot { x: 7, y: 0 })
-  lost = Ruling { question: :is_safe, winner: none, loser: none }
-  while game.book.rules.is_empty() { game.protest(mo, lost, game.child(mo).situation()) }
-  expect game.read(ann) == "Mo shouts rule 1, \"{game.book.rules[0].wording}\"."
-}
-
-test "a computer-run child stays for at least three minutes" {
-  var game = Playground(each(1..=3))
-  first = game.children.map(each => each.id)
-  game.wait(3 * minute - 1)
-  expect game.children.map(each => each.id) == first
-}
-
-test "children who go home are replaced, even if players have taken every other name" {
-  var game = Playground(1)
-  for name in computer_names { _ = game.join(name) }
-  first = game.children.filter(each => each.mind != :player).map(each => each.id)
-  game.wait(16 * minute)
-  expect first.all(id => game.find(id) is none)
-  expect game.children.count(each => each.mind != :player) == 24
-  expect Set.of(game.children.map(each => each.name)).size == game.children.size
 }
 
 // Ann is It, and is after Bob, who is two steps away on the grass and has had his warning. Each
@@ -223,17 +154,6 @@ fn face_off(shouts: [(Str, Str)]) -> (Playground, Id, Id) {
   (game, ann, bob)
 }
 
-test "a new It counts to three before moving, and is then faster than the others" {
-  var (game, _, bob) = face_off([])
-  _ = game.say(bob, "stop")
-  game.wait(1)
-  _ = game.say(bob, "south")
-  game.wait(5)
-  expect game.child(bob).spot.y == 7
-  game.wait(6)
-  expect game.child(bob).spot.y == 15
-}
-
 test "a computer-run It warns a player, and catches one who only stands there" {
   var game = Playground.empty(1)
   ann = game.put("Ann", Spot { x: 10, y: 10 })
@@ -244,32 +164,6 @@ test "a computer-run It warns a player, and catches one who only stands there" {
   expect game.read(ann).starts_with("Mo is It, and is after you! (6 steps east)\n")
   game.wait(7)
   expect game.read(ann).starts_with("Mo tags you.")
-}
-
-test "another child becomes It when one goes home or won't run" {
-  var game = Playground(1)
-  ann = game.put("Ann", Place.gate.middle())
-  if edit game.children.first_where(each => each.is_it()) is some(first) { first.it_since = none }
-  game.children[game.position_of(ann)].become_it(0)
-  game.children[game.position_of(ann)].stuck_until = 2 * minute
-  if each(true, false) {
-    game.leave(ann)
-  } else {
-    game.wait(179)
-    expect game.child(ann).is_it()
-    game.wait(1)
-    expect game.read(ann).contains("You've been It long enough")
-  }
-
-  expect game.children.count(each => each.is_it() and each.id != ann) == 3
-}
-
-test "a computer-run child whose turn as It is over isn't picked to take over from themselves" {
-  var game = Playground(each(1..=10))
-  first = game.children.filter(one => one.is_it()).map(one => one.id)
-  for id in first { game.children[game.position_of(id)].stuck_until = 2 * minute }
-  game.wait(180)
-  expect first.all(id => not game.child(id).is_it())
 }
 
 test "look shows the ground nearby, and all that rules can ask about those in earshot" {
@@ -330,60 +224,6 @@ test "the pages of rules list each one once" {
   }
 
   expect listed == List.filled_by(36, i => 36 - i)
-}
-
-test "a computer-run child does what it takes to be safe, by the rules that they've heard" {
-  (text, surface, gait) = each(
-    ("anyone hopping is safe", Surface.tarmac, Gait.hopping),
-    ("anyone standing still is safe", Surface.tarmac, Gait.still),
-    ("anyone on the sand is safe", Surface.sand, Gait.running),
-    ("anyone hopping keeps the ball", Surface.tarmac, Gait.running),
-  )
-  var game = Playground.empty(1)
-  ann = game.put("Ann", Spot { x: 19, y: 15 })
-  mo = game.admit("Mo", :computer(minute), Spot { x: 20, y: 17 })
-  for name in ["Bob", "Cat"] { _ = game.put(name, Spot { x: 77, y: 0 }) }
-  for edit one in game.children {
-    if one.mind == :player { one.it_since = 0 }
-  }
-
-  _ = game.say(ann, "shout {text}")
-  game.children[0].spot = Spot { x: 22, y: 19 }  // Fleeing leads away from the sand.
-  game.children[0].stuck_until = minute
-  game.wait(2)
-  expect (game.child(mo).spot.surface(), game.child(mo).gait()) == (surface, gait)
-}
-
-test "left alone, the children make up rules that a player could have shouted, and score" {
-  var game = Playground(each(1..=3))
-  game.wait(10 * minute)
-  expect game.book.rules.size >= 3 and game.children.any(each => each.score > 0)
-  for made in game.book.rules { expect grammar.parse(made.wording) == made.utterance() }
-}
-
-test "only a computer-run child who comes off worse makes up a rule, and it's one to suit them" {
-  var game = Playground.empty(1)
-  (it_mind, runner_mind) =
-    (each(Mind.player, Mind.computer(minute)), each(Mind.player, Mind.computer(minute)))
-  chaser = game.admit("Ann", it_mind, Spot { x: 0, y: 0 })
-  runner = game.admit("Bob", runner_mind, Spot { x: 1, y: 0 })
-  for edit one in game.children { rest(edit one) }
-  for _ in 0..500 {
-    if not game.book.rules.is_empty() { break }
-    game.children[0].it_since = 0
-    game.children[1].it_since = none
-    game.meet(0, 1)
-  }
-
-  has_protested = runner_mind != :player
-  expect game.child(chaser).breath == 100 and (game.child(runner).breath < 100) == has_protested
-  ruling = encounter.expected_by(
-    game.book.value,
-    game.child(runner),
-    :is_safe,
-    game.child(runner).situation(),
-  )
-  expect ruling.answer() == has_protested
 }
 
 // Has just these children hear a rule, from somebody who then goes home.
