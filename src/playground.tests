@@ -166,66 +166,6 @@ test "a computer-run It warns a player, and catches one who only stands there" {
   expect game.read(ann).starts_with("Mo tags you.")
 }
 
-test "look shows the ground nearby, and all that rules can ask about those in earshot" {
-  var (game, _, bob) = face_off([])
-  game.children[1].ball = Ball { goal: :yard }
-  _ = game.put("Cat", Spot { x: 21, y: 7 })
-  view = game.say(bob, "look")
-  expect view.lines()[7] == `..""""""""m!a@ow"""""C""".........`
-  expect view.lines()[16..] == [
-    "You're at the meadow: on the grass, standing still, holding a ball. Breath 100, score 0.",
-    "Your ball is for the yard, 26 steps southeast.",
-    "In earshot:",
-    "  Ann, 2 steps west: It, on the grass, running. Ann would tag you.",
-  ]
-}
-
-test "a player can look around from anywhere" (spot: Spot) {
-  var game = Playground(1)
-  ann = game.put("Ann", spot)
-  expect game.say(ann, "map").lines()[spot.y][spot.x] == '@'
-  expect game.say(ann, "look").count("@") == 2  // The other is in the legend.
-}
-
-test "rules lists just what the player has heard, strongest first" {
-  var (game, ann, bob) = face_off([
-    ("both", "anyone hopping is safe"),
-    ("ann", "anyone can tag"),
-    ("both", "nobody is safe"),
-  ])
-  _ = game.say(bob, "shout nobody running can tag")
-  expect game.say(bob, "rules") == """
-    The rules you've heard, strongest first (page 1 of 1):
-      4. nobody running can tag (yours)
-      1. anyone hopping is safe
-      3. nobody is safe
-    """
-  page = each("0", "2", "-1", "9223372036854775807")
-  expect game.say(ann, "rules {page}").ends_with("You've heard 1 page of rules.")
-}
-
-test "the pages of rules list each one once" {
-  var game = Playground.empty(1)
-  ann = game.put("Ann", Place.gate.middle())
-  for fact in Fact.all {
-    for effect in ["is safe", "is not safe", "can tag", "cannot tag"] {
-      crier = game.put("Crier", Place.gate.middle())
-      _ = game.say(crier, "shout anyone {fact.words} {effect}")
-      game.leave(crier)
-    }
-  }
-
-  _ = game.read(ann)
-  var listed = List<Int>()
-  for page in 1..=3 {
-    listed += game.say(ann, "rules {page}")
-      .lines()
-      .filter_map(line => line.trim().cut('.').0.to_int())
-  }
-
-  expect listed == List.filled_by(36, i => 36 - i)
-}
-
 // Has just these children hear a rule, from somebody who then goes home.
 fn Playground.teach(edit self, hearers: [Id], text: Str) {
   crier = @put("Crier", Spot { x: 77, y: 39 })
@@ -245,34 +185,6 @@ fn stand_off(bob_mind: Mind = :player) -> (Playground, Id, Id) {
   (game, ann, bob)
 }
 
-test "look gives each of two children their side of the forecast" {
-  (is_tag, text, for_ann, for_bob) = each(
-    (true, "nobody running can tag", "Bob could not tag you.", "You could not tag Ann."),
-    (true, "anyone on the grass is safe", "You would be safe.", "Ann would be safe."),
-    (true, "anyone running is safe", "Bob would tag you.", "You would tag Ann."),
-    (false, "anyone keeps the ball", "You would keep the ball.", "Ann would keep the ball."),
-    (false, "anyone is safe", "Bob would take the ball.", "You would take the ball."),
-  )
-  var (game, ann, bob) = stand_off()
-  game.teach([ann, bob], text)
-  game.children[0].ball = Ball { goal: :yard }
-  if not is_tag { game.children[1].it_since = none }
-  expect game.say(ann, "look").ends_with("on the tarmac, running. {for_ann}")
-  expect game.say(bob, "look").ends_with("on the grass, standing still, holding a ball. {for_bob}")
-}
-
-test "look has no forecast where nothing is at stake" {
-  var (game, ann, _) = stand_off()
-  are_it = each(true, false)
-  ball: Ball? = each(none, Ball { goal: :yard })
-  for edit one in game.children {
-    one.it_since = if are_it { 0 } else { none }
-    one.ball = ball
-  }
-
-  expect game.say(ann, "look").ends_with(if ball is none { "running" } else { "holding a ball" })
-}
-
 // Ann and Bob have each heard rules that the other hasn't, and he'd tag her.
 fn uneven_stand_off(bob_mind: Mind = :player) -> (Playground, Id, Id) {
   var (game, ann, bob) = stand_off(bob_mind)
@@ -282,25 +194,6 @@ fn uneven_stand_off(bob_mind: Mind = :player) -> (Playground, Id, Id) {
   game.teach([ann], "nobody running can tag")
   game.teach([bob], "anyone hopping is safe")
   (game, ann, bob)
-}
-
-test "ask counts who has heard what, and explains the forecast by the asker's own rules" {
-  var (game, ann, bob) = uneven_stand_off()
-  reason = `What prevails is rule 2, "anyone standing still is not safe". It is newer, so it beats rule 1, "anyone on the grass is safe".`
-  expect game.say(ann, each("ask bob", "ask BOB", "ask")) == """
-    Rules you've both heard: 2. Only you: 2. Only Bob: 1.
-    Bob would tag you.
-      {reason}
-      Bob hasn't heard rule 4, "nobody running can tag".
-      Bob hasn't heard rule 3, "anyone on the grass and standing still is safe".
-    To turn it: repeat 4 (40 breath).
-    """
-  expect game.read(bob) == ""
-  expect game.say(bob, "ask") == """
-    Rules you've both heard: 2. Only you: 1. Only Ann: 2.
-    You would tag Ann.
-      {reason}
-    """
 }
 
 test "a bare ask picks the nearest child with something at stake, and then goes by name" {
@@ -463,45 +356,6 @@ test "the warning doesn't advise a repeat that It has dropped too far behind to 
   game.wait(1)
   expect game.child(ann).spot.steps_to(game.child(bob).spot) == 8
   expect game.read(ann) == "Bob is It, and is after you! (8 steps east)"
-}
-
-test "trace shows who has heard a rule at each place, and shows its author where it has scored" {
-  var game = Playground.empty(1)
-  ann = game.put("Ann", Place.meadow.middle())
-  _ = game.say(ann, "shout anyone is safe")
-  bob = game.put("Bob", Place.lawn.middle())
-  dan = game.put("Dan", Place.lawn.middle())
-  game.teach([bob, dan], "anyone is safe")
-  game.children[1].it_since = 0
-  for place in [Place.lawn, Place.meadow] {
-    for edit one in game.children[1..] { one.spot = place.middle() }
-    game.wait(ticks_between_meetings)
-  }
-
-  game.children[2].spot = Place.gate.middle()
-  cat = game.put("Cat", Place.meadow.middle())
-  _ = game.put("Eve", Spot { x: 39, y: 30 })  // She's only near the gate.
-  _ = game.take_notices()
-  expected = """
-    Heard by 3 of 5 children: rule 1, "anyone is safe".
-      meadow: 2 of 3 (scored)
-      lawn: 0 of 0 (scored)
-      sandpit: 0 of 0
-      dunes: 0 of 0
-      yard: 0 of 0
-      slide: 0 of 0
-      castle: 0 of 0
-      gate: 1 of 2
-      orchard: 0 of 0
-    """
-  expect game.say(ann, "trace 1") == expected
-  expect game.say(bob, "trace 1") == expected.replace(" (scored)", "")
-  for (id, line) in [(cat, "trace 1"), (ann, "trace 99"), (ann, "trace x"), (ann, "trace")] {
-    expect game.say(id, line) == "You haven't heard a rule with that number. Try `rules`."
-  }
-
-  _ = game.say(ann, "shout anyone can tag")
-  expect not game.say(ann, "trace 2").contains("scored")
 }
 
 const grass_rule = "anyone on the grass is safe"
@@ -1036,10 +890,4 @@ test "a repeat that one tick's breath would undo isn't advised, and so is held b
     "repeat 2",
     `Everyone in earshot has heard rule 2, "anyone keeps the ball", so you save your breath.`,
   )
-}
-
-test "between two places, look names the nearer, or else the one that go lists first" {
-  (x, place) = each((27, "meadow"), (29, "meadow"), (30, "lawn"))
-  var game = Playground.empty(1)
-  expect game.say(game.put("Ann", Spot { x, y: 5 }), "look").contains("You're near the {place}:")
 }

@@ -33,3 +33,14 @@ pub fn face_off() -> Scene {
   _ = scene.read("Ann")
   scene
 }
+
+// Ann and Bob have each heard rules that the other hasn't. He'd tag her, unless she repeats rule 4.
+pub fn uneven_stand_off(steps: Int = 5, bob_mind: Mind = :player) -> Scene {
+  var scene = stand_off(steps, bob_mind)
+  scene.teach(["Ann", "Bob"], "anyone on the grass is safe")
+  scene.teach(["Ann", "Bob"], "anyone standing still is not safe")
+  scene.teach(["Ann"], "anyone on the grass and standing still is safe")
+  scene.teach(["Ann"], "nobody running can tag")
+  scene.teach(["Bob"], "anyone hopping is safe")
+  scene
+}
