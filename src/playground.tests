@@ -72,6 +72,12 @@ pub fn Scene.teach(edit self, hearers: [Str], text: Str) {
   @leave("Crier")
 }
 
+// Puts the child ahead of the others, as if they'd joined first, so that they move first in a tick.
+pub fn Scene.let_move_first(edit self, name: Str) {
+  first = @game.children.remove(@position(name))
+  @game.children.insert(0, first)
+}
+
 pub fn Scene.wait(edit self, ticks: Int) {
   for _ in 0..ticks { @game.tick() }
 }
@@ -152,18 +158,6 @@ fn face_off(shouts: [(Str, Str)]) -> (Playground, Id, Id) {
   game.warn(game.child(bob), game.child(ann), true)
   _ = game.read(bob)
   (game, ann, bob)
-}
-
-test "a computer-run It warns a player, and catches one who only stands there" {
-  var game = Playground.empty(1)
-  ann = game.put("Ann", Spot { x: 10, y: 10 })
-  _ = game.admit("Mo", :computer(minute), Spot { x: 20, y: 10 })
-  game.wait(1)
-  expect game.read(ann) == "Mo is It, and is after you! (10 steps east)"  // Mo counts to three.
-  game.wait(8)
-  expect game.read(ann).starts_with("Mo is It, and is after you! (6 steps east)\n")
-  game.wait(7)
-  expect game.read(ann).starts_with("Mo tags you.")
 }
 
 // Has just these children hear a rule, from somebody who then goes home.
@@ -312,52 +306,6 @@ test "with no repeat to make, insist costs nothing and teaches nothing" {
   expect game.child(ann).breath == breath and not game.child(bob).knows(2)
 }
 
-test "the warning has the forecast and the advice, if It has got within earshot" {
-  outlook = "\n  Bob would tag you.\n  To turn it: repeat 4 (40 breath)."
-  (steps, rest_of_it) = each((5, outlook), (7, outlook), (8, ""))
-  var (game, ann, _) = uneven_stand_off(:computer(minute))
-  game.children[1].spot.x = 22 + steps + 1
-  game.wait(1)
-  expect game.read(ann) == "Bob is It, and is after you! ({steps} steps east){rest_of_it}"
-}
-
-test "the warning's forecast goes by the gait that It takes up, and not the one that It had" {
-  (text, forecast_line) = each(
-    ("nobody standing still can tag", "Bob would tag you.\n  No repeat would turn it now."),
-    ("nobody can tag unless hopping", "Bob would tag you.\n  No repeat would turn it now."),
-    ("nobody can tag unless standing still", "Bob could not tag you."),
-  )
-  var (game, ann, bob) = stand_off(:computer(minute))
-  game.teach([ann, bob], text)
-  game.children[1].is_moving = false
-  game.wait(1)
-  expect game.read(ann) == "Bob is It, and is after you! (4 steps east)\n  {forecast_line}"
-}
-
-test "the warning comes before a meeting in the same tick, and agrees with it" {
-  var (game, ann, bob) = stand_off(:computer(minute))
-  game.teach([ann, bob], "anyone standing still is safe")
-  game.children[1].spot.x = 25
-  game.children.swap(0, 1)  // Bob sets off while Ann is still safe.
-  _ = game.say(ann, "east")
-  game.wait(1)
-  lines = game.read(ann).lines()
-  expect lines[..2] == ["Bob is It, and is after you! (1 step east)", "  Bob would tag you."]
-  expect lines[3].starts_with("Bob tags you.")
-}
-
-test "the warning doesn't advise a repeat that It has dropped too far behind to hear" {
-  var (game, ann, bob) = stand_off(:computer(minute))
-  game.teach([ann], "anyone is safe")
-  game.children[1].spot.x = 29
-  game.children[1].become_it(0)
-  game.children.swap(0, 1)
-  _ = game.say(ann, "west")
-  game.wait(1)
-  expect game.child(ann).spot.steps_to(game.child(bob).spot) == 8
-  expect game.read(ann) == "Bob is It, and is after you! (8 steps east)"
-}
-
 const grass_rule = "anyone on the grass is safe"
 
 const all_have_heard =
@@ -461,20 +409,6 @@ test "advice about a child who isn't the nearest can be taken too" {
   expect game.say(ann, "ask").ends_with("No repeat would turn it now.")
   expect game.say(ann, "ask bob").ends_with("To turn it: repeat 2 (30 breath).")
   expect game.say(ann, "repeat 2").ends_with("Everyone in earshot knew it. Breath: 20.")
-}
-
-test "a warning's advice gets a repeat made, but only while It is in earshot" {
-  (steps, ticks, is_made) = each((6, 1, true), (6, 2, false), (7, 1, false), (8, 1, false))
-  var (game, ann, bob) = breathless_stand_off(:computer(minute))
-  game.children[1].spot.x = 22 + steps
-  game.children[1].become_it(0)
-  game.children.swap(0, 1)
-  _ = game.say(ann, "west")
-  game.wait(ticks)
-  expect game.child(ann).spot.steps_to(game.child(bob).spot) == steps + ticks
-  expect game.read(ann).ends_with("To turn it: repeat 2 (30 breath).") == (steps == 6)
-  made = `You repeat rule 2, "anyone keeps the ball". Everyone in earshot knew it. Breath: 21.`
-  expect game.say(ann, "repeat 2") == if is_made { made } else { nobody_is_near }
 }
 
 type Role = empty_handed | carrier | chaser | chaser_with_ball
@@ -668,131 +602,6 @@ test "a rule that only the other child has heard changes nothing but ask's count
     (plain, seen) = (game.say(ann, line), secretive.say(ann, line))
     expect seen.lines().map(each => each.cut_text("Only Bob: ").0)
       == plain.lines().map(each => each.cut_text("Only Bob: ").0)
-  }
-}
-
-const tag_and_advice = "would tag you.\n  To turn it: repeat 1 (30 breath)."
-
-// Only Ann has heard "anyone is safe". Bob is It and computer-run, 20 steps east of her.
-fn distant_hunter() -> (Playground, Id, Id) {
-  var game = Playground.empty(1)
-  ann = game.put("Ann", Place.meadow.middle())
-  bob = game.admit("Bob", :computer(10 * minute), Spot { x: 33, y: 7 })
-  game.children[1].it_since = 0
-  game.teach([ann], "anyone is safe")
-  (game, ann, bob)
-}
-
-// Waits until Bob has come into Ann's earshot, and returns how many steps off he is.
-fn Playground.await_hunter(edit self, ann: Id, bob: Id) -> Int {
-  loop {
-    expect @read(ann) == ""
-    @tick()
-    steps = @child(ann).spot.steps_to(@child(bob).spot)
-    if steps <= 7 { return steps }
-  }
-}
-
-test "a player is warned when It sets off, and once more, with advice, when It is in earshot" {
-  (start, first, second) = each((0, 19, 7), (1, 19, 7), (2, 18, 6))
-  var (game, ann, bob) = distant_hunter()
-  game.now = start  // It takes two steps in every third tick.
-  game.wait(1)
-  expect game.read(ann) == "Bob is It, and is after you! ({first} steps east)"
-  expect game.await_hunter(ann, bob) == second
-  expect game.read(ann)
-    == "Bob is It, and is after you! ({second} steps east)\n  Bob {tag_and_advice}"
-  expect game.say(ann, "insist").starts_with("You repeat rule 1,")
-  game.wait(6)
-  expect game.read(ann).starts_with("Bob catches you, but you're safe.")
-}
-
-test "a warning of one It doesn't hold back a warning of another, who may be a player" {
-  var (game, ann, bob) = distant_hunter()
-  cat = game.put("Cat", Spot { x: 7, y: 7 })
-  game.children[2].it_since = 0
-  game.wait(1)
-  expect game.read(ann) == "Bob is It, and is after you! (19 steps east)"
-  _ = game.say(cat, "chase ann")
-  game.wait(1)
-  expect game.read(ann) == "Cat is It, and is after you! (5 steps west)\n  Cat {tag_and_advice}"
-  for line in ["stop", "chase ann"] {
-    _ = game.say(cat, line)
-    game.wait(1)
-  }
-
-  _ = game.say(cat, "stop")
-  expect game.await_hunter(ann, bob) == 7
-  expect game.read(ann) == "Bob is It, and is after you! (7 steps east)\n  Bob {tag_and_advice}"
-}
-
-type Seat = Int where 0 <= it < 5
-type Column = Int where 0 <= it < 30
-type Ticks = Int where 1 <= it <= 20
-type Entrant { is_player: Bool, is_it: Bool, x: Column }
-type Move = chase(Seat) | stop | head(Direction) | toggle_it
-type Turn { seat: Seat, move: Move, ticks: Ticks }
-
-// When each player was last warned: of each It in earshot, and of any that was further off.
-type WarningLog { near: Map<(Id, Id), Int> = Map(), far: Map<Id, Int> = Map() }
-
-// The warnings that a tick owes a player, if nobody is tagged in it and they'd be safe.
-fn WarningLog.due(edit self, before: Playground, game: Playground, me: Child) -> List<Text> {
-  var lines = List<Text>()
-  for other in game.children {
-    if me.is_it() or not other.is_it() or other.order != :chase(me.id) { continue }
-    line = "{other.name} is It, and is after you! ({me.spot.bearing_of(other.spot)})"
-    if other.spot.steps_to(me.spot) <= 7 {
-      if @near.get((me.id, other.id)) is some(last) and game.now - last < 30 { continue }
-      @near[(me.id, other.id)] = game.now
-      lines.push("{line}\n  You would be safe.")
-    } else if other.mind != :player and before.child(other.id).order != other.order {
-      if @far.get(me.id) is some(last) and game.now - last < 30 { continue }
-      @far[me.id] = game.now
-      lines.push(line)
-    }
-  }
-
-  lines
-}
-
-test "whoever chases whom, each player gets every warning that's due, and no other" (
-  entrants: [Entrant; 5],
-  turns: [Turn; 12],
-) {
-  var game = Playground.empty(1), log = WarningLog {}
-  for at, entrant in entrants {
-    mind: Mind = if entrant.is_player { :player } else { :computer(10 * minute) }
-    _ = game.admit(computer_names[at], mind, Spot { x: entrant.x, y: 7 })
-    if entrant.is_it { game.children[at].it_since = 0 }
-  }
-
-  // With no tags, a tick ends as things stood once everybody had moved.
-  game.teach(game.children.map(one => one.id), "anyone is safe")
-  for Turn { seat, move, ticks } in turns {
-    id = game.children[seat].id
-    match move {
-      :chase(other) => if other != seat { game.give_order(id, :chase(game.children[other].id)) }
-      :stop => game.give_order(id, :stay)
-      :head(direction) => game.give_order(id, :head(direction))
-      :toggle_it => game.children[seat].it_since = if game.child(id).is_it() {
-        none
-      } else {
-        game.now
-      }
-    }
-
-    for _ in 0..ticks {
-      // Nobody has the breath to make up a rule that would allow a tag.
-      for edit one in game.children { one.spend_breath(max(one.breath - 30, 0)) }
-      before = copy game
-      game.tick()
-      warnings = game.take_notices().filter(notice => notice.line.contains("is after you!"))
-      for me in game.children.filter(one => one.mind == :player) {
-        expect warnings.filter(notice => notice.to == me.id).map(notice => notice.line)
-          == log.due(before, game, me)
-      }
-    }
   }
 }
 

@@ -1,5 +1,5 @@
 // The scenes that tests start from. Each builds on one above it, and if anybody is It, it's Bob.
-import ./child { Mind }
+import ./child { Breath, Mind }
 import ./ground { Place, Spot }
 import ./playground { Scene }
 
@@ -42,5 +42,15 @@ pub fn uneven_stand_off(steps: Int = 5, bob_mind: Mind = :player) -> Scene {
   scene.teach(["Ann"], "anyone on the grass and standing still is safe")
   scene.teach(["Ann"], "nobody running can tag")
   scene.teach(["Bob"], "anyone hopping is safe")
+  scene
+}
+
+// Ann and Bob have heard the same two rules, by which she's safe only while out of breath. Rule 1
+// takes 40 breath to repeat, and rule 2 takes 30.
+pub fn breathless_stand_off(ann_breath: Breath, steps: Int = 5, bob_mind: Mind = :player) -> Scene {
+  var scene = stand_off(steps, bob_mind)
+  scene.teach(["Ann", "Bob"], "anyone out of breath is safe")
+  scene.teach(["Ann", "Bob"], "anyone keeps the ball")
+  scene.set_breath("Ann", ann_breath)
   scene
 }
