@@ -7,6 +7,8 @@ pub type Scene { pub game: Playground }
 // The mind of a computer-run child who doesn't go home during a test.
 pub const computer: Mind = :computer(10 * minute)
 
+pub type Role = empty_handed | carrier | chaser | chaser_with_ball
+
 // There are no children and no balls.
 pub fn Scene.new() -> Scene { Scene { game: Playground.empty(1) } }
 
@@ -60,6 +62,11 @@ pub fn Scene.give_ball(edit self, name: Str, goal: Place = :yard) {
   @child(name).ball = Ball { goal }
 }
 
+pub fn Scene.cast(edit self, name: Str, role: Role) {
+  if role is :chaser | :chaser_with_ball { @make_it(name) }
+  if role is :carrier | :chaser_with_ball { @give_ball(name) }
+}
+
 pub fn Scene.put_loose_ball(edit self, spot: Spot, goal: Place = :yard) {
   @game.loose_balls.push(LooseBall { ball: Ball { goal }, spot })
 }
@@ -80,6 +87,14 @@ pub fn Scene.let_move_first(edit self, name: Str) {
 
 pub fn Scene.wait(edit self, ticks: Int) {
   for _ in 0..ticks { @game.tick() }
+}
+
+// Holds the meetings that are due, with no time passing and nobody moving.
+pub fn Scene.hold_meetings(edit self) { @game.hold_meetings() }
+
+// All that a command could change, for comparing two scenes.
+pub fn Scene.state(self) -> (List<Child>, Frozen<Rulebook>, List<Notice>) {
+  (@game.children, @game.book, @game.notices)
 }
 
 // Returns the lines that a player hasn't read yet.
@@ -223,66 +238,6 @@ test "ask and insist reach another child at the edge of earshot, and nobody else
   expect game.say(ann, "{verb} {each("ann", "zorro")}") == "Nobody else here is called that."
 }
 
-test "advice allows for what the repeat costs, and for being left out of breath" {
-  (breath, advice) = each(
-    (70, "To turn it: repeat 2 (40 breath)."),
-    (69, "No repeat would turn it now."),
-    (39, "No repeat would turn it now."),
-  )
-  var (game, ann, bob) = stand_off()
-  game.teach([ann, bob], "anyone out of breath is not safe unless hopping")
-  game.teach([ann], "anyone on the grass is safe")
-  game.children[0].spend_breath(100 - breath)
-  expect game.say(ann, "ask bob").lines().last() == advice
-}
-
-test "a repeat may turn a meeting just by using up breath, down to the last of it" {
-  (breath, advice) = each(
-    (70, "No repeat would turn it now."),
-    (60, "To turn it: repeat 1 (40 breath)."),
-    (59, "To turn it: repeat 1 (40 breath)."),
-    (56, "To turn it: repeat 2 (30 breath)."),
-    (30, "To turn it: repeat 2 (30 breath)."),
-  )
-  var (game, ann, bob) = stand_off()
-  game.teach([ann, bob], "anyone out of breath is safe")
-  game.teach([ann, bob], "anyone keeps the ball")
-  game.children[0].spend_breath(100 - breath)
-  expect game.say(ann, "ask bob").lines().last() == advice
-}
-
-test "advice names the cheapest rule that would do, and then the newest" {
-  var (game, ann, bob) = stand_off()
-  for text in [
-    "anyone on the grass is safe",
-    "nobody running can tag",
-    "anyone standing still on the grass is safe",
-    "anyone hopping is safe",
-  ] {
-    game.teach([ann], text)
-  }
-
-  game.teach([bob], "anyone is safe")
-  expect game.say(ann, "ask bob").ends_with("To turn it: repeat 2 (40 breath).")
-}
-
-test "a tag that two rules stop can't be turned by one repeat" {
-  var game = Playground.empty(1)
-  ann = game.put("Ann", Spot { x: 30, y: 14 })
-  bob = game.put("Bob", Spot { x: 33, y: 14 })
-  game.children[0].it_since = 0
-  for text in ["nobody can tag", "anyone is safe"] { game.teach([ann, bob], text) }
-  for text in ["anyone standing still can tag", "anyone on the tarmac is not safe"] {
-    game.teach([ann], text)
-  }
-
-  before = game.say(ann, "ask bob").lines()
-  expect before[1] == "You could not tag Bob." and before.last() == "No repeat would turn it now."
-  _ = game.say(ann, "repeat 3")
-  after = game.say(ann, "ask bob").lines()
-  expect after[1] == "Bob would be safe." and after.last() == "To turn it: repeat 4 (40 breath)."
-}
-
 test "insist makes the advised repeat, and then has no more to do" {
   var (game, ann, bob) = uneven_stand_off()
   expect game.say(ann, each("insist", "insist bob"))
@@ -411,7 +366,6 @@ test "advice about a child who isn't the nearest can be taken too" {
   expect game.say(ann, "repeat 2").ends_with("Everyone in earshot knew it. Breath: 20.")
 }
 
-type Role = empty_handed | carrier | chaser | chaser_with_ball
 type Audience = ann | bob | both
 type Stance { role: Role, is_on_grass: Bool, gait: Gait, breath: child.Breath }
 
@@ -467,94 +421,6 @@ fn draw_scene(stances: [Stance; 2], lessons: [Lesson]) -> (Playground, Id, Id) {
   (game, ann, bob)
 }
 
-// How the meeting went for Ann: whether it went her way, and the lines that she was given.
-type Played { went_her_way: Bool, lines: List<Text> }
-
-// Has Ann and Bob really meet, each after the other. Returns none if nothing comes of it.
-fn play_out(take game: Playground) -> Played? {
-  ann = copy game.children[0]
-  for at in 0..2 { game.children[at].order = :chase(game.children[1 - at].id) }
-  _ = game.take_notices()
-  game.hold_meetings()
-  lines = game.read(ann.id).lines().map(line => "{line}")
-  if lines.is_empty() { return none }
-  after = game.child(ann.id)
-  is_tag = game.children.any(one => one.is_it())
-  Played { went_her_way: if is_tag { not after.is_it() } else { after.ball is not none }, lines }
-}
-
-table foretold(headline: Str) -> Str {
-  "You tag Bob! You're not It any more, and you run for it." => "You would tag Bob."
-  "You catch Bob, but you cannot tag."         => "You could not tag Bob."
-  "You catch Bob, who is safe."                => "Bob would be safe."
-  "You take Bob's ball!"                       => "You would take the ball."
-  "You grab for Bob's ball, but Bob keeps it." => "Bob would keep the ball."
-  "Bob tags you. You're It! Count to three, then `chase` somebody." => "Bob would tag you."
-  "Bob catches you, but cannot tag."           => "Bob could not tag you."
-  "Bob catches you, but you're safe."          => "You would be safe."
-  "Bob takes your ball!"                       => "Bob would take the ball."
-  "Bob grabs for your ball, but you keep it."  => "You would keep the ball."
-  else                                         => "That's no headline."
-}
-
-// Gives Ann 3 more breath, and changes nothing else.
-fn after_a_breath(take game: Playground) -> Playground {
-  edit ann = game.children[0]
-  gait = (replace(edit ann.is_moving, false), replace(edit ann.is_hopping, false))
-  ann.breathe()
-  ann.is_moving = gait.0
-  ann.is_hopping = gait.1
-  game
-}
-
-// Really repeats each rule and then meets, both at once and with 3 more breath. Returns the number
-// and cost of the best that worked. It shouts directly, so that what it finds doesn't depend on
-// which repeats a command lets through.
-fn best_repeat(game: Playground, ann: Id) -> (Number, Int)? {
-  var best: (Number, Int)? = none
-  for known in game.book.rules.filter(each => game.child(ann).knows(each.number)) {
-    var trial = copy game
-    _ = trial.shout(ann, known.utterance()) catch TooLittleBreath(_) { continue }
-    cost = game.child(ann).breath - trial.child(ann).breath
-    works = [trial, after_a_breath(trial)].all(scene => play_out(scene)?.went_her_way == true)
-    if works and cost <= (best?.1 else cost) { best = (known.number, cost) }
-  }
-
-  best
-}
-
-test "ask and insist agree with really meeting, and with really trying every repeat" (
-  stances: [Stance; 2],
-  lessons: [Lesson; 12],
-) {
-  var (game, ann, _) = draw_scene(stances, lessons)
-  answer = game.say(ann, "ask bob").lines()[1..].join("\n")
-  played = play_out(game) else {
-    expect answer == "Nothing is at stake."
-    return
-  }
-
-  var expected: List<Text> = [foretold(played.lines[0])]
-  expected += played.lines.filter(line => line.starts_with("  "))
-  var advised = copy game
-  if not played.went_her_way {
-    if best_repeat(game, ann) is some((number, cost)) {
-      expected.push("To turn it: repeat {number} ({cost} breath).")
-      commands.run(edit advised, ann, "repeat {number}")
-    } else {
-      expected.push("No repeat would turn it now.")
-      advised.tell(ann, "No repeat would turn it now.")
-    }
-  } else {
-    advised.tell(ann, "That would go your way already.")
-  }
-
-  expect answer == expected.join("\n")
-  commands.run(edit game, ann, "insist")
-  expect (game.children, game.book, game.notices)
-    == (advised.children, advised.book, advised.notices)
-}
-
 test "a shout is held back just when really making it would teach nobody, unless it's advised" (
   stances: [Stance; 2],
   lessons: [Lesson; 12],
@@ -577,31 +443,6 @@ test "a shout is held back just when really making it would teach nobody, unless
     _ = actual.say(ann, "shout {going_round.wording}")
     expect (actual.children, actual.book, actual.notices)
       == (expected.children, expected.book, expected.notices)
-  }
-}
-
-test "a rule that only the other child has heard changes nothing but ask's count of them" (
-  stances: [Stance; 2],
-  lessons: [Lesson; 12],
-) {
-  var (game, ann, bob) = draw_scene(stances, lessons.filter(lesson => lesson.audience != :bob))
-  var secretive = copy game
-  for question in Question.all {
-    for answer in [true, false] {
-      situation = game.child(if stances[0].breath % 2 == 0 { ann } else { bob }).situation()
-      conditions = Fact.all.filter(fact => situation.shows(fact))
-      terms = Terms(question, answer, conditions.map(fact => Condition { fact, is_true: true }))
-      if terms.flaw() is none and game.book.equivalent_of(terms) is none {
-        secretive.teach([bob], grammar.utter(terms).wording)
-      }
-    }
-  }
-
-  secret = game.book.next_number
-  for line in ["ask bob", "look", "trace {secret}", "insist bob"] {
-    (plain, seen) = (game.say(ann, line), secretive.say(ann, line))
-    expect seen.lines().map(each => each.cut_text("Only Bob: ").0)
-      == plain.lines().map(each => each.cut_text("Only Bob: ").0)
   }
 }
 
@@ -674,20 +515,6 @@ fn last_gasp(breath: child.Breath) -> (Playground, Id) {
   game.children[1].it_since = 0
   _ = game.say(bob, "chase ann")
   (game, ann)
-}
-
-test "advice to get out of breath still works when the next tick has given some back" {
-  (breath, advice) = each(
-    (56, "To turn it: repeat 2 (30 breath)."),
-    (57, "To turn it: repeat 1 (40 breath)."),
-    (59, "To turn it: repeat 1 (40 breath)."),
-    (66, "To turn it: repeat 1 (40 breath)."),
-  )
-  var (game, ann) = last_gasp(breath)
-  expect game.say(ann, "ask").lines().last() == advice
-  _ = game.say(ann, "insist")
-  game.wait(1)
-  expect game.read(ann).lines().has("Bob catches you, but you're safe.")
 }
 
 test "a repeat that one tick's breath would undo isn't advised, and so is held back" {
