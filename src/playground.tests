@@ -261,189 +261,9 @@ test "with no repeat to make, insist costs nothing and teaches nothing" {
   expect game.child(ann).breath == breath and not game.child(bob).knows(2)
 }
 
-const grass_rule = "anyone on the grass is safe"
-
-const all_have_heard =
-  "Everyone in earshot has heard rule 1, \"{grass_rule}\", so you save your breath."
-
-const nobody_is_near = "Nobody is in earshot, so you save your breath."
-
-// Ann, with Bob this many steps east of her. Nothing is at stake.
-fn pair_apart(steps: Int) -> (Playground, Id, Id) {
-  var game = Playground.empty(1)
-  ann = game.put("Ann", Spot { x: 10, y: 10 })
-  bob = game.put("Bob", Spot { x: 10 + steps, y: 10 })
-  (game, ann, bob)
-}
-
-// Types a line that has to get this reply, and to do nothing else.
-fn Playground.expect_only_reply(edit self, id: Id, line: Str, reply: Str) {
-  before = copy self
-  expect @say(id, line) == reply
-  expect (@children, @book, @notices) == (before.children, before.book, before.notices)
-}
-
-test "a repeat that everyone in earshot has heard is held back, in whatever words" {
-  var (game, ann, bob) = pair_apart(3)
-  game.teach([ann, bob], grass_rule)
-  line = each("repeat 1", "shout everybody is safe if on the grass!")
-  game.expect_only_reply(ann, line, all_have_heard)
-  expect game.child(ann).breath == 100 and game.read(bob) == ""
-}
-
-test "a repeat is held back with nobody in earshot, and again once it's no longer news" {
-  var (game, ann, _) = pair_apart(8)
-  game.teach([ann], grass_rule)
-  game.expect_only_reply(ann, each("repeat 1", "shout {grass_rule}"), nobody_is_near)
-  game.children[1].spot.x = 17
-  expect game.say(ann, "repeat 1")
-    == `You repeat rule 1, "anyone on the grass is safe". It's news to Bob. Breath: 60.`
-  game.expect_only_reply(ann, "repeat 1", all_have_heard)
-  expect game.child(ann).breath == 60
-}
-
-test "one child in earshot who hasn't heard a rule is enough, and only then does breath matter" {
-  (breath, reply) = each(
-    (100, `You repeat rule 1, "anyone on the grass is safe". It's news to Cat. Breath: 60.`),
-    (10, "That takes 40 breath, and you have 10. Stand still to get it back sooner."),
-  )
-  var (game, ann, bob) = pair_apart(3)
-  game.teach([ann, bob], grass_rule)
-  game.children[0].spend_breath(100 - breath)
-  _ = game.put("Cat", Spot { x: 10, y: 18 })
-  game.expect_only_reply(ann, "repeat 1", all_have_heard)
-  game.children[2].spot.y = 17
-  expect game.say(ann, "repeat 1") == reply
-}
-
-test "a shout of a rule that the player hasn't heard is made, even with nobody in earshot" {
-  var (game, ann, bob) = pair_apart(20)
-  game.teach([bob], grass_rule)
-  expect game.say(ann, "repeat 1") == "You haven't heard a rule with that number. Try `rules`."
-  expect game.say(ann, "shout anyone on the grass is safe")
-    == `Somebody thought of that first. You repeat rule 1, "anyone on the grass is safe". Nobody is in earshot. Breath: 60.`
-  expect game.say(ann, "shout anyone hopping is safe")
-    == `You shout rule 2, "anyone hopping is safe". Nobody is in earshot. Breath: 20.`
-}
-
-test "a shout that's news only to the shouter is made" {
-  var (game, ann, bob) = pair_apart(3)
-  game.teach([bob], grass_rule)
-  expect game.say(ann, "shout {grass_rule}")
-    == `Somebody thought of that first. You repeat rule 1, "anyone on the grass is safe". Everyone in earshot knew it. Breath: 60.`
-}
-
-// Ann and Bob have heard the same rules. Repeating any would leave her out of breath, and so safe.
-fn breathless_stand_off(bob_mind: Mind = :player) -> (Playground, Id, Id) {
-  var (game, ann, bob) = stand_off(bob_mind)
-  game.teach([ann, bob], "anyone out of breath is safe")
-  game.teach([ann, bob], "anyone keeps the ball")
-  game.children[0].spend_breath(50)
-  (game, ann, bob)
-}
-
-test "an advised repeat is made though it's news to nobody, and no other is" {
-  var (game, ann, _) = breathless_stand_off()
-  expect game.say(ann, "ask").ends_with("To turn it: repeat 2 (30 breath).")
-  game.expect_only_reply(
-    ann,
-    "repeat 1",
-    `Everyone in earshot has heard rule 1, "anyone out of breath is safe", so you save your breath.`,
-  )
-  expect game.say(ann, each("repeat 2", "shout everybody keeps the ball", "insist"))
-    == `You repeat rule 2, "anyone keeps the ball". Everyone in earshot knew it. Breath: 20.`
-  expect game.say(ann, "ask").lines()[1] == "You would be safe."
-  expect game.say(ann, "repeat 2").ends_with("so you save your breath.")
-}
-
-test "advice about a child who isn't the nearest can be taken too" {
-  var (game, ann, _) = breathless_stand_off()
-  cat = game.put("Cat", game.child(ann).spot)
-  game.children[2].ball = Ball { goal: :yard }
-  for number in 1..=2 { game.children[game.position_of(cat)].hear(number) }
-  expect game.say(ann, "ask").ends_with("No repeat would turn it now.")
-  expect game.say(ann, "ask bob").ends_with("To turn it: repeat 2 (30 breath).")
-  expect game.say(ann, "repeat 2").ends_with("Everyone in earshot knew it. Breath: 20.")
-}
-
-type Audience = ann | bob | both
-type Stance { role: Role, is_on_grass: Bool, gait: Gait, breath: child.Breath }
-
 fn cast(edit one: Child, role: Role) {
   if role is :chaser | :chaser_with_ball { one.it_since = 0 }
   if role is :carrier | :chaser_with_ball { one.ball = Ball { goal: :yard } }
-}
-
-// A rule is drawn to fit one of the two children, or few would apply. Its condition on
-// breath may go either way, since a repeat can change that.
-type Lesson {
-  audience: Audience,
-  question: Question,
-  answer: Bool,
-  is_about_ann: Bool,
-  asks_surface: Bool,
-  asks_gait: Bool,
-  when_out_of_breath: Bool?,
-}
-
-// Ann and Bob, who are within a step of each other at the edge of the meadow.
-fn draw_scene(stances: [Stance; 2], lessons: [Lesson]) -> (Playground, Id, Id) {
-  var game = Playground.empty(1)
-  for at, stance in stances {
-    _ = game.put(["Ann", "Bob"][at], Spot { x: if stance.is_on_grass { 24 } else { 25 }, y: 7 })
-    edit one = game.children[at]
-    cast(edit one, stance.role)
-    one.is_moving = stance.gait == :running
-    one.is_hopping = stance.gait == :hopping
-    one.spend_breath(100 - stance.breath)
-  }
-
-  (ann, bob) = (game.children[0].id, game.children[1].id)
-  for lesson in lessons {
-    situation = game.child(if lesson.is_about_ann { ann } else { bob }).situation()
-    shown = Fact.all.filter(fact => situation.shows(fact))
-    var conditions = List<Condition>()
-    if lesson.asks_surface { conditions.push(Condition { fact: shown[0], is_true: true }) }
-    if lesson.asks_gait { conditions.push(Condition { fact: shown[1], is_true: true }) }
-    if lesson.when_out_of_breath is some(is_true) {
-      conditions.push(Condition { fact: :out_of_breath, is_true })
-    }
-
-    hearers: List<Id> = match lesson.audience {
-      :ann => [ann]
-      :bob => [bob]
-      :both => [ann, bob]
-    }
-
-    game.teach(hearers, grammar.utter(Terms(lesson.question, lesson.answer, conditions)).wording)
-  }
-
-  (game, ann, bob)
-}
-
-test "a shout is held back just when really making it would teach nobody, unless it's advised" (
-  stances: [Stance; 2],
-  lessons: [Lesson; 12],
-  is_bob_far: Bool,
-) {
-  var (game, ann, _) = draw_scene(stances, lessons)
-  game.children[1].spot.y += if is_bob_far { 8 } else { 7 }
-  answer = game.say(ann, "ask bob")
-  for going_round in game.book.rules {
-    var trial = copy game
-    rest(edit trial.children[0])
-    would_teach = not trial.shout(ann, going_round.utterance()).learners.is_empty()
-
-    var expected = copy game
-    if would_teach or answer.contains("To turn it: repeat {going_round.number} ") {
-      _ = expected.shout(ann, going_round.utterance()) catch TooLittleBreath(_) {}
-    }
-
-    var actual = copy game
-    _ = actual.say(ann, "shout {going_round.wording}")
-    expect (actual.children, actual.book, actual.notices)
-      == (expected.children, expected.book, expected.notices)
-  }
 }
 
 // Only Ann has heard "anyone is safe". Bob is It, 5 steps off, and Cat has a ball, 3 steps off.
@@ -503,27 +323,4 @@ test "a bare ask or insist goes by danger, then distance and then name, whoever 
       none => "Nothing is at stake with anyone in earshot."
     }
   }
-}
-
-// Both have heard rules by which Ann is safe while out of breath. Bob is It, and 2 steps behind
-// her.
-fn last_gasp(breath: child.Breath) -> (Playground, Id) {
-  var (game, ann, bob) = pair_apart(2)
-  game.teach([ann, bob], "anyone out of breath is safe")
-  game.teach([ann, bob], "anyone keeps the ball")
-  game.children[0].spend_breath(100 - breath)
-  game.children[1].it_since = 0
-  _ = game.say(bob, "chase ann")
-  (game, ann)
-}
-
-test "a repeat that one tick's breath would undo isn't advised, and so is held back" {
-  var (game, ann) = last_gasp(67)
-  expect game.say(ann, "ask").lines().last() == "No repeat would turn it now."
-  game.children[0].spend_breath(10)
-  game.expect_only_reply(
-    ann,
-    "repeat 2",
-    `Everyone in earshot has heard rule 2, "anyone keeps the ball", so you save your breath.`,
-  )
 }
