@@ -1,9 +1,10 @@
 // What takes a child's breath, how it comes back, and what it's like to be without it.
 import ./child
 import ./ground { Place, Spot }
-import ./playground { Scene, breath_needed }
+import ./playground { Scene }
 import ./rule { Fact, list_shoutable_terms }
 import ./scenes { ann_alone }
+import ./voice { breath_needed }
 
 test "a child without the breath can't shout until they've got it back, and is slow" {
   var scene = ann_alone(Spot { x: 0, y: 0 })

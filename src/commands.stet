@@ -8,6 +8,7 @@ import ./playground { Playground }
 import ./rule { mean_the_same }
 import ./rulebook { Rule }
 import ./views
+import ./voice
 
 const unknown_name = "Nobody else here is called that."
 const unheard_rule = "You haven't heard a rule with that number. Try `rules`."
@@ -157,7 +158,7 @@ fn pass_on(edit game: Playground, id: Id, known: Rule) -> Text {
 }
 
 fn save_breath(game: Playground, me: Child, known: Rule) -> Text {
-  if game.children.any(each => each.id != me.id and playground.is_in_earshot(each.spot, me.spot)) {
+  if game.children.any(each => each.id != me.id and voice.is_in_earshot(each.spot, me.spot)) {
     "Everyone in earshot has heard {known.quoted()}, so you save your breath."
   } else {
     "Nobody is in earshot, so you save your breath."
@@ -184,7 +185,7 @@ fn call_out(edit game: Playground, id: Id, said: Utterance) -> Text {
     every known in (old game).book.rules {
       if player.id == id
           and mean_the_same(known.terms, said.terms)
-          and player.breath >= playground.price(known.terms) {
+          and player.breath >= voice.price(known.terms) {
         every i, was in (old game).children {
           if was.spot.steps_to(player.spot) <= 7 { game.children[i].knows(known.number) }
         }
@@ -227,12 +228,12 @@ type Refusal { line: Text }
 fn pick_in_earshot(game: Playground, me: Child, name: Str?) -> Child fails Refusal {
   if name is some(word) {
     named = game.children[find_other(game, me.id, word) else fail Refusal { line: unknown_name }]
-    if playground.is_in_earshot(named.spot, me.spot) { return named }
+    if voice.is_in_earshot(named.spot, me.spot) { return named }
     fail Refusal { line: "{named.name} is too far off." }
   }
 
   game.children
-      .filter(each => playground.is_in_earshot(each.spot, me.spot) and forecast.has_stake(me, each))
+      .filter(each => voice.is_in_earshot(each.spot, me.spot) and forecast.has_stake(me, each))
       .min_by(each => (not each.is_hunting(me), each.spot.steps_to(me.spot), each.name[..]))
     else fail Refusal { line: "Nothing is at stake with anyone in earshot." }
 }

@@ -2,9 +2,9 @@
 import ./child { Child }
 import ./encounter { Outcome, Verdict }
 import ./forecast { Advice, Forecast }
-import ./playground
 import ./referee { Ruling }
 import ./rulebook { Rule, Rulebook }
+import ./voice
 
 const no_rule = "No rule that you both know applies."
 pub const nothing_at_stake = "Nothing is at stake."
@@ -46,8 +46,7 @@ pub fn predict(ahead: Forecast, other: Str) -> Text {
 // Only a forecast that goes against its reader is followed by advice.
 pub fn recommend(advice: Advice) -> Text? {
   match advice {
-    :repeat(best) =>
-      "To turn it: repeat {best.number} ({playground.breath_needed(best.terms)} breath)."
+    :repeat(best) => "To turn it: repeat {best.number} ({voice.breath_needed(best.terms)} breath)."
     :hopeless => no_repeat
     :nothing_at_stake | :not_needed => none
   }

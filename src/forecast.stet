@@ -1,10 +1,10 @@
 // The meeting that two children would have now, if they were within a step and neither had to wait.
 import ./child { Child }
 import ./encounter { Verdict }
-import ./playground { breath_needed, is_in_earshot, price }
 import ./referee { Dispute, Ruling }
 import ./rule { Question, Situation }
 import ./rulebook { Number, Rule, Rulebook }
+import ./voice { breath_needed, is_in_earshot, price }
 
 // `is_challenger` says whether the child whom it's for is the one who wants something.
 pub data Forecast { verdict: Verdict, is_challenger: Bool }

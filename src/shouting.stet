@@ -1,19 +1,6 @@
 // How rules get from one child to another.
 part of playground
 
-pub const earshot = 7  // in steps
-
-pub fn is_in_earshot(a: Spot, b: Spot) -> Bool {
-  claim result == (a.steps_to(b) <= 7)
-
-  a.steps_to(b) <= earshot
-}
-
-// A rule can't have more than seven conditions without padding, so a full breath is enough for any.
-pub fn breath_needed(terms: Terms) -> Size { 30 + 10 * terms.conditions.size }
-
-pub spec fn price(terms: Terms) -> Int { 30 + 10 * terms.conditions.size }
-
 pub data TooLittleBreath { needed: Int, left: Int }
 
 // `listeners` were in earshot, and `learners` hadn't heard the rule. Only `learners` can include

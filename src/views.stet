@@ -7,6 +7,7 @@ import ./playground { Playground }
 import ./referee
 import ./rule { Fact, Question, Surface }
 import ./rulebook { Rule }
+import ./voice
 
 const rules_per_page = 15
 
@@ -31,7 +32,7 @@ pub const help = """
   flee           run from It whenever It is near
   hop, run       hop at half speed, or stop hopping
   stop           stand still, which gets your breath back fastest
-  shout RULE     teach a rule to everyone within {playground.earshot} steps (`words` says how)
+  shout RULE     teach a rule to everyone within {voice.earshot} steps (`words` says how)
   repeat N       pass on a rule that you've heard
                  (if it's news to nobody in earshot, and isn't advised, you save your breath)
   rules [PAGE]   list the rules that you've heard, strongest first
@@ -109,7 +110,7 @@ pub fn look(game: Playground, viewer: Child) -> Text {
   here = viewer.spot
   rows = draw(game, viewer)
   var lines = rows[
-    max(here.y - playground.earshot, 0)..min(here.y + playground.earshot + 1, ground.height)
+    max(here.y - voice.earshot, 0)..min(here.y + voice.earshot + 1, ground.height)
   ].map(row => row[max(here.x - 20, 0)..min(here.x + 21, ground.width)].utf8_lossy())
   lines.push(legend)
 
@@ -122,7 +123,7 @@ pub fn look(game: Playground, viewer: Child) -> Text {
   }
 
   nearby = game.children
-    .filter(each => each.id != viewer.id and playground.is_in_earshot(each.spot, here))
+    .filter(each => each.id != viewer.id and voice.is_in_earshot(each.spot, here))
     .sorted_by(each => each.spot.steps_to(here))
   lines.push(if nearby.is_empty() { "Nobody is in earshot." } else { "In earshot:" })
   for each in nearby {
