@@ -158,7 +158,7 @@ fn pass_on(edit game: Playground, id: Id, known: Rule) -> Text {
 }
 
 fn save_breath(game: Playground, me: Child, known: Rule) -> Text {
-  if game.children.any(each => each.id != me.id and voice.is_in_earshot(each.spot, me.spot)) {
+  if game.any_in_earshot(me.spot, each => each.id != me.id) {
     "Everyone in earshot has heard {known.quoted()}, so you save your breath."
   } else {
     "Nobody is in earshot, so you save your breath."
@@ -232,8 +232,8 @@ fn pick_in_earshot(game: Playground, me: Child, name: Str?) -> Child fails Refus
     fail Refusal { line: "{named.name} is too far off." }
   }
 
-  game.children
-      .filter(each => voice.is_in_earshot(each.spot, me.spot) and forecast.has_stake(me, each))
+  game.children_in_earshot(me.spot)
+      .filter(each => forecast.has_stake(me, each))
       .min_by(each => (not each.is_hunting(me), each.spot.steps_to(me.spot), each.name[..]))
     else fail Refusal { line: "Nothing is at stake with anyone in earshot." }
 }

@@ -56,8 +56,7 @@ fn Playground.think(edit self, at: Int) {
 // The chance in each tick. A rule takes a minute or two to get round, which leaves time to meet
 // children who haven't heard it. Players are told sooner, so that they can join in.
 fn Playground.urge_to_repeat(self, teller: Child) -> F64 {
-  is_near_player =
-    @children.any(each => each.mind == :player and is_in_earshot(each.spot, teller.spot))
+  is_near_player = @any_in_earshot(teller.spot, each => each.mind == :player)
   if is_near_player { 0.04 } else { 0.015 }
 }
 
@@ -157,7 +156,7 @@ fn Playground.pass_on_a_rule(edit self, at: Int) {
   claim @is_no_fresher_than(old self)
 
   teller = @children[at]
-  nearby = @children.filter(each => is_in_earshot(each.spot, teller.spot))
+  nearby = @children_in_earshot(teller.spot)
   news = @book.rules.filter(each => {
     teller.knows(each.number)
       and breath_needed(each.terms) <= teller.breath

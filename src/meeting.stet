@@ -231,7 +231,3 @@ fn Playground.credit_author(edit self, ruling: Ruling, challenger: Child, defend
     "Word has reached the {place.name}: your rule {winner.number} prevails between {challenger.name} and {defender.name}. +{points_for_conquest}, for a score of {score}.",
   )
 }
-
-fn Playground.ids_in_earshot(self, spot: Spot) -> List<Id> {
-  @children.filter(each => is_in_earshot(each.spot, spot)).map(each => each.id)
-}

@@ -1,6 +1,25 @@
 // How rules get from one child to another.
 part of playground
 
+// The children who would hear a shout from this spot, including any who is standing on it.
+pub fn Playground.children_in_earshot(self, spot: Spot) -> List<read Child> {
+  var near = List<read Child>()
+  for each in @children {
+    if is_in_earshot(each.spot, spot) { near.push(each) }
+  }
+
+  near
+}
+
+// Looks among those same children, without making a list of them.
+pub fn Playground.any_in_earshot(self, spot: Spot, is_wanted: fn(Child) -> Bool) -> Bool {
+  @children.any(each => is_in_earshot(each.spot, spot) and is_wanted(each))
+}
+
+fn Playground.ids_in_earshot(self, spot: Spot) -> List<Id> {
+  @children_in_earshot(spot).map(each => each.id)
+}
+
 pub data TooLittleBreath { needed: Int, left: Int }
 
 // `listeners` were in earshot, and `learners` hadn't heard the rule. Only `learners` can include
@@ -170,10 +189,8 @@ pub fn Playground.shout(edit self, id: Id, said: Utterance) -> Shout fails TooLi
 
 // `ask` would advise this repeat.
 fn Playground.is_advised(self, me: Child, known: Rule) -> Bool {
-  @children.any(other => {
-    is_in_earshot(other.spot, me.spot)
-      and forecast.advise(@book.value, me, other) is :repeat(best)
-      and best.number == known.number
+  @any_in_earshot(me.spot, other => {
+    forecast.advise(@book.value, me, other) is :repeat(best) and best.number == known.number
   })
 }
 
@@ -207,8 +224,7 @@ pub fn Playground.needless_repeat(self, me: Child, terms: Terms) -> Rule? {
   }
 
   // The player is in their own earshot, so it's news if they haven't heard it themselves.
-  is_news =
-    @children.any(each => is_in_earshot(each.spot, me.spot) and not each.knows(known.number))
+  is_news = @any_in_earshot(me.spot, each => not each.knows(known.number))
   if is_news or @is_advised(me, known) { none } else { known }
 }
 

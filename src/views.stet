@@ -122,8 +122,8 @@ pub fn look(game: Playground, viewer: Child) -> Text {
     lines.push("Your ball is for the {ball.goal.name}, {here.bearing_of(ball.goal.middle())}.")
   }
 
-  nearby = game.children
-    .filter(each => each.id != viewer.id and voice.is_in_earshot(each.spot, here))
+  nearby = game.children_in_earshot(here)
+    .filter(each => each.id != viewer.id)
     .sorted_by(each => each.spot.steps_to(here))
   lines.push(if nearby.is_empty() { "Nobody is in earshot." } else { "In earshot:" })
   for each in nearby {
