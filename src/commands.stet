@@ -1,17 +1,15 @@
-// What each line from a player does.
+// What each line from a player does. The words of the answers are in replies.stet and views.stet.
 import ./child { Child, Id }
 import ./commentary
 import ./forecast
-import ./grammar { Nonsense, Utterance }
+import ./grammar { Utterance }
 import ./ground { Direction, Place }
 import ./playground { Playground }
+import ./replies
 import ./rule { mean_the_same }
 import ./rulebook { Rule }
 import ./views
 import ./voice
-
-const unknown_name = "Nobody else here is called that."
-const unheard_rule = "You haven't heard a rule with that number. Try `rules`."
 
 // Does what a line asks, and tells the player how that went. The line is in lower case.
 pub fn run(edit game: Playground, id: Id, line: Str) {
@@ -34,13 +32,13 @@ pub fn run(edit game: Playground, id: Id, line: Str) {
     [word] if is_direction(word) => go(edit game, id, word)
     ["chase", name] => chase(edit game, id, name)
     ["chase"] => chase_nearest(edit game, id)
-    ["flee"] if game.child(id).is_it() => "You're It! Say `chase` to run after somebody."
+    ["flee"] if game.child(id).is_it() => replies.it_cannot_flee
     ["flee"] => {
       game.give_order(id, :flee)
-      "You'll run from It whenever It is in earshot."
+      replies.fleeing
     }
     ["fetch"] => fetch(edit game, id)
-    ["drop"] => if game.drop_ball(id) { "You drop the ball." } else { "You haven't got a ball." }
+    ["drop"] => if game.drop_ball(id) { replies.ball_dropped } else { replies.no_ball_to_drop }
     ["shout", ..] => shout(edit game, id, words[1..].join(" "))
     ["repeat", number] => repeat(edit game, id, number)
     ["ask"] | ["ask", _] => ask(game, id, words.get(1))
@@ -49,17 +47,17 @@ pub fn run(edit game: Playground, id: Id, line: Str) {
     ["stop"] => {
       game.give_order(id, :stay)
       game.set_hopping(id, false)
-      "You stand still."
+      replies.standing_still
     }
     ["hop"] => {
       game.set_hopping(id, true)
-      "You hop, at half speed, until you say `run` or `stop`."
+      replies.hopping
     }
     ["run"] => {
       game.set_hopping(id, false)
-      "You're on both feet."
+      replies.not_hopping
     }
-    else => "That isn't a command. Try `help`."
+    else => replies.unknown_command
   }
 
   game.tell(id, reply)
@@ -74,14 +72,12 @@ fn is_direction(word: Str) -> Bool { parse_direction(word) is not none }
 fn go(edit game: Playground, id: Id, word: Str) -> Text {
   if parse_direction(word) is some(direction) {
     game.give_order(id, :head(direction))
-    return "You head {direction.name}."
+    return replies.heading(direction)
   }
 
-  place = Place.from_name(word)
-    else return "Go north, southeast and so on, or to one of: {Place.all.map(each => each.name).join(", ")}."
-
+  place = Place.from_name(word) else return replies.unknown_way()
   game.give_order(id, :go_to(place.middle()))
-  "You set off for the {place.name}, {game.child(id).spot.steps_to(place.middle()).with_noun("step", "steps")} away."
+  replies.setting_off(game.child(id), place)
 }
 
 fn find_other(game: Playground, id: Id, name: Str) -> Int? {
@@ -89,43 +85,26 @@ fn find_other(game: Playground, id: Id, name: Str) -> Int? {
 }
 
 fn chase(edit game: Playground, id: Id, word: Str) -> Text {
-  at = find_other(game, id, word) else return unknown_name
+  at = find_other(game, id, word) else return replies.unknown_name
   game.give_order(id, :chase(game.children[at].id))
-  "You run after {game.children[at].name}."
+  replies.chasing(game.children[at])
 }
 
 fn chase_nearest(edit game: Playground, id: Id) -> Text {
   name = game.quarries(game.child(id)).min_by(each => each.spot.steps_to(game.child(id).spot))?.name
-    else return "There's nobody to chase."
+    else return replies.nobody_to_chase
   chase(edit game, id, name)
 }
 
 fn fetch(edit game: Playground, id: Id) -> Text {
   goal = game.errand(game.child(id)) else return playground.no_loose_ball
   game.give_order(id, :fetch)
-  me = game.child(id)
-  task: Text = if me.ball is some(ball) {
-    "carry your ball to the {ball.goal.name}"
-  } else {
-    "run for the nearest ball"
-  }
-
-  "You {task}, {me.spot.bearing_of(goal)}.{if me.is_it() { " It can't score with a ball." } else { "" }}"
+  replies.fetching(game.child(id), goal)
 }
 
 fn shout(edit game: Playground, id: Id, text: Str) -> Text {
-  said = grammar.parse(text) catch nonsense { return explain(nonsense) }
+  said = grammar.parse(text) catch nonsense { return replies.not_a_rule(nonsense) }
   call_out(edit game, id, said)
-}
-
-fn explain(nonsense: Nonsense) -> Text {
-  match nonsense {
-    :unexpected("", expected) => "A rule starts with {expected}. Try `words`."
-    :unexpected(understood, expected) =>
-      "After \"{understood}\" should come {expected}. Try `words`."
-    :flawed(:never_applies) => "That could never apply to anyone, so you save your breath."
-    :flawed(:padded(fact)) => "No padding! The rule means the same without \"{fact.words}\"."
-  }
 }
 
 fn find_heard_rule(game: Playground, id: Id, word: Str) -> Rule? {
@@ -135,7 +114,7 @@ fn find_heard_rule(game: Playground, id: Id, word: Str) -> Rule? {
 }
 
 fn trace_rule(game: Playground, id: Id, word: Str) -> Text {
-  known = find_heard_rule(game, id, word) else return unheard_rule
+  known = find_heard_rule(game, id, word) else return replies.unheard_rule
   views.spread_of(game, game.child(id), known)
 }
 
@@ -144,7 +123,7 @@ fn repeat(edit game: Playground, id: Id, word: Str) -> Text {
     if player.id == id { game.has_only_retold(old game, player) }
   }
 
-  known = find_heard_rule(game, id, word) else return unheard_rule
+  known = find_heard_rule(game, id, word) else return replies.unheard_rule
   pass_on(edit game, id, known)
 }
 
@@ -155,14 +134,6 @@ fn pass_on(edit game: Playground, id: Id, known: Rule) -> Text {
   }
 
   call_out(edit game, id, known.utterance())
-}
-
-fn save_breath(game: Playground, me: Child, known: Rule) -> Text {
-  if game.any_in_earshot(me.spot, each => each.id != me.id) {
-    "Everyone in earshot has heard {known.quoted()}, so you save your breath."
-  } else {
-    "Nobody is in earshot, so you save your breath."
-  }
 }
 
 fn call_out(edit game: Playground, id: Id, said: Utterance) -> Text {
@@ -194,31 +165,11 @@ fn call_out(edit game: Playground, id: Id, said: Utterance) -> Text {
   }
 
   if game.needless_repeat(game.child(id), said.terms) is some(known) {
-    return save_breath(game, game.child(id), known)
+    return replies.held_back(game, game.child(id), known)
   }
 
-  made = game.shout(id, said) catch e {
-    return "That takes {e.needed} breath, and you have {e.left}. Stand still to get it back sooner."
-  }
-
-  opening = if made.is_new {
-    "You shout"
-  } else if made.learners.has(id) {
-    "Somebody thought of that first. You repeat"
-  } else {
-    "You repeat"
-  }
-
-  names = made.learners.filter(each => each != id).map(each => game.child(each).name)
-  audience: Text = if not names.is_empty() {
-    "It's news to {names.join(", ")}."
-  } else if made.listeners.is_empty() {
-    "Nobody is in earshot."
-  } else {
-    "Everyone in earshot knew it."
-  }
-
-  "{opening} {made.rule.quoted()}. {audience} Breath: {game.child(id).breath}."
+  made = game.shout(id, said) catch shortage { return replies.too_little_breath(shortage) }
+  replies.shouted(game, id, made)
 }
 
 type Refusal { line: Text }
@@ -227,15 +178,16 @@ type Refusal { line: Text }
 // child with something at stake.
 fn pick_in_earshot(game: Playground, me: Child, name: Str?) -> Child fails Refusal {
   if name is some(word) {
-    named = game.children[find_other(game, me.id, word) else fail Refusal { line: unknown_name }]
+    named =
+      game.children[find_other(game, me.id, word) else fail Refusal { line: replies.unknown_name }]
     if voice.is_in_earshot(named.spot, me.spot) { return named }
-    fail Refusal { line: "{named.name} is too far off." }
+    fail Refusal { line: replies.too_far_off(named) }
   }
 
   game.children_in_earshot(me.spot)
       .filter(each => forecast.has_stake(me, each))
       .min_by(each => (not each.is_hunting(me), each.spot.steps_to(me.spot), each.name[..]))
-    else fail Refusal { line: "Nothing is at stake with anyone in earshot." }
+    else fail Refusal { line: replies.nobody_to_ask_about }
 }
 
 fn ask(game: Playground, id: Id, name: Str?) -> Text {
@@ -251,7 +203,7 @@ fn insist(edit game: Playground, id: Id, name: Str?) -> Text {
   other = pick_in_earshot(game, game.child(id), name) catch refusal { return refusal.line }
   match forecast.advise(game.book.value, game.child(id), other) {
     :repeat(best) => pass_on(edit game, id, best)
-    :not_needed => "That would go your way already."
+    :not_needed => replies.no_need_to_insist
     :nothing_at_stake => commentary.nothing_at_stake
     :hopeless => commentary.no_repeat
   }
