@@ -39,8 +39,8 @@ pub fn run(edit game: Playground, id: Id, line: Str) {
     }
     ["fetch"] => fetch(edit game, id)
     ["drop"] => if game.drop_ball(id) { replies.ball_dropped } else { replies.no_ball_to_drop }
-    ["shout", ..] => shout(edit game, id, words[1..].join(" "))
-    ["repeat", number] => repeat(edit game, id, number)
+    ["shout", ..] => parse_and_shout(edit game, id, words[1..].join(" "))
+    ["repeat", number] => repeat_by_number(edit game, id, number)
     ["ask"] | ["ask", _] => ask(game, id, words.get(1))
     ["insist"] | ["insist", _] => insist(edit game, id, words.get(1))
     ["trace", ..] => trace_rule(game, id, words[1..].join(" "))
@@ -102,9 +102,9 @@ fn fetch(edit game: Playground, id: Id) -> Text {
   replies.fetching(game.child(id), goal)
 }
 
-fn shout(edit game: Playground, id: Id, text: Str) -> Text {
+fn parse_and_shout(edit game: Playground, id: Id, text: Str) -> Text {
   said = grammar.parse(text) catch nonsense { return replies.not_a_rule(nonsense) }
-  call_out(edit game, id, said)
+  shout_or_hold_back(edit game, id, said)
 }
 
 fn find_heard_rule(game: Playground, id: Id, word: Str) -> Rule? {
@@ -113,30 +113,26 @@ fn find_heard_rule(game: Playground, id: Id, word: Str) -> Rule? {
   )
 }
 
-fn trace_rule(game: Playground, id: Id, word: Str) -> Text {
-  known = find_heard_rule(game, id, word) else return replies.unheard_rule
-  views.spread_of(game, game.child(id), known)
-}
-
-fn repeat(edit game: Playground, id: Id, word: Str) -> Text {
+fn repeat_by_number(edit game: Playground, id: Id, word: Str) -> Text {
   claim every player in (old game).children {
     if player.id == id { game.has_only_retold(old game, player) }
   }
 
   known = find_heard_rule(game, id, word) else return replies.unheard_rule
-  pass_on(edit game, id, known)
+  repeat_known_rule(edit game, id, known)
 }
 
-fn pass_on(edit game: Playground, id: Id, known: Rule) -> Text {
+fn repeat_known_rule(edit game: Playground, id: Id, known: Rule) -> Text {
   proved require game.book.rules.has(known)
   claim every player in (old game).children {
     if player.id == id and player.knows(known.number) { game.has_only_retold(old game, player) }
   }
 
-  call_out(edit game, id, known.utterance())
+  shout_or_hold_back(edit game, id, known.utterance())
 }
 
-fn call_out(edit game: Playground, id: Id, said: Utterance) -> Text {
+// Every shout and repeat of a player's comes through here.
+fn shout_or_hold_back(edit game: Playground, id: Id, said: Utterance) -> Text {
   // A repeat that's held back changes nothing. Anything else goes on to be shouted as it was said.
   claim every player in (old game).children {
     if player.id == id {
@@ -202,9 +198,14 @@ fn insist(edit game: Playground, id: Id, name: Str?) -> Text {
 
   other = pick_in_earshot(game, game.child(id), name) catch refusal { return refusal.line }
   match forecast.advise(game.book.value, game.child(id), other) {
-    :repeat(best) => pass_on(edit game, id, best)
+    :repeat(best) => repeat_known_rule(edit game, id, best)
     :not_needed => replies.no_need_to_insist
     :nothing_at_stake => commentary.nothing_at_stake
     :hopeless => commentary.no_repeat
   }
+}
+
+fn trace_rule(game: Playground, id: Id, word: Str) -> Text {
+  known = find_heard_rule(game, id, word) else return replies.unheard_rule
+  views.trace_rule(game, game.child(id), known)
 }

@@ -49,7 +49,7 @@ fn Playground.think(edit self, at: Int) {
   }
 
   if @children[at].breath >= 80 and @rng.chance(@urge_to_repeat(@children[at])) {
-    @pass_on_a_rule(at)
+    @repeat_at_random(at)
   }
 }
 
@@ -151,7 +151,7 @@ fn Playground.wander(edit self, at: Int) {
 
 // Repeats a rule that would be news to somebody in earshot. New rules and players' rules are the
 // likeliest, but any has a chance, or an older one would stop short of the far corners.
-fn Playground.pass_on_a_rule(edit self, at: Int) {
+fn Playground.repeat_at_random(edit self, at: Int) {
   claim @has_only_retold(old self, (old @children)[at])
   claim @is_no_fresher_than(old self)
 

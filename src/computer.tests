@@ -63,7 +63,7 @@ test "a computer-run child passes on the rule that they know, and no other" {
   scene.put("Bob", Spot { x: 0, y: 7 })
   _ = scene.say("Bob", "shout anyone can tag")
   scene.put("Cat", Spot { x: 7, y: 0 })
-  for _ in 0..20 { scene.game.pass_on_a_rule(scene.position("Mo")) }
+  for _ in 0..20 { scene.game.repeat_at_random(scene.position("Mo")) }
   expect scene.read("Cat") == `Mo repeats rule 2, "anyone can tag".`
   expect not scene.child("Mo").knows(1) and scene.child("Mo").breath == 70
 }

@@ -50,7 +50,7 @@ pub type Playground {
   claim every method except [
     spread,
     shout,
-    pass_on_a_rule,
+    repeat_at_random,
     protest,
     think,
     meet,
@@ -173,7 +173,7 @@ pub fn Playground.leave(edit self, id: Id) {
 
 pub fn Playground.tick(edit self) {
   // A computer-run child shouts only to pass on a rule that they know, or to make one up.
-  claim never uses Playground.spread except [Playground.pass_on_a_rule, Playground.protest]
+  claim never uses Playground.spread except [Playground.repeat_at_random, Playground.protest]
 
   // Whatever a player does, they get no more breath than standing still would give them.
   claim @has_breath_within(old self, 3)

@@ -176,7 +176,7 @@ pub fn rules(game: Playground, viewer: Child, page: Int) -> Text {
 }
 
 // Shows how far a rule has got.
-pub fn spread_of(game: Playground, viewer: Child, traced: Rule) -> Text {
+pub fn trace_rule(game: Playground, viewer: Child, traced: Rule) -> Text {
   var text = "Heard by {share_who_know(game.children, traced)} children: {traced.quoted()}."
   by_place = game.children.group_by(each => each.spot.nearest_place())
   for place in Place.all {
