@@ -30,7 +30,7 @@ pub fn run(edit game: Playground, id: Id, line: Str) {
     ["go", .., a, b] if is_direction(a) and is_direction(b) => go(edit game, id, "{a}{b}")
     ["go", .., way] => go(edit game, id, way)
     [word] if is_direction(word) => go(edit game, id, word)
-    ["chase", name] => chase(edit game, id, name)
+    ["chase", name] => chase_by_name(edit game, id, name)
     ["chase"] => chase_nearest(edit game, id)
     ["flee"] if game.child(id).is_it() => replies.it_cannot_flee
     ["flee"] => {
@@ -80,20 +80,27 @@ fn go(edit game: Playground, id: Id, word: Str) -> Text {
   replies.setting_off(game.child(id), place)
 }
 
-fn find_other(game: Playground, id: Id, name: Str) -> Int? {
-  game.children.find_where(each => each.name.equals_no_case_ascii(name) and each.id != id)
+fn find_other(game: Playground, id: Id, name: Str) -> read Child? {
+  from game
+
+  game.children.first_where(each => each.name.equals_no_case_ascii(name) and each.id != id)
 }
 
-fn chase(edit game: Playground, id: Id, word: Str) -> Text {
-  at = find_other(game, id, word) else return replies.unknown_name
-  game.give_order(id, :chase(game.children[at].id))
-  replies.chasing(game.children[at])
+fn chase_by_name(edit game: Playground, id: Id, name: Str) -> Text {
+  quarry = find_other(game, id, name)?.id else return replies.unknown_name
+  chase(edit game, id, quarry)
 }
 
 fn chase_nearest(edit game: Playground, id: Id) -> Text {
-  name = game.quarries(game.child(id)).min_by(each => each.spot.steps_to(game.child(id).spot))?.name
+  me = game.child(id)
+  quarry = game.quarries(me).min_by(each => each.spot.steps_to(me.spot))?.id
     else return replies.nobody_to_chase
-  chase(edit game, id, name)
+  chase(edit game, id, quarry)
+}
+
+fn chase(edit game: Playground, id: Id, quarry: Id) -> Text {
+  game.give_order(id, :chase(quarry))
+  replies.chasing(game.child(quarry))
 }
 
 fn fetch(edit game: Playground, id: Id) -> Text {
@@ -174,8 +181,7 @@ type Refusal { line: Text }
 // child with something at stake.
 fn pick_in_earshot(game: Playground, me: Child, name: Str?) -> Child fails Refusal {
   if name is some(word) {
-    named =
-      game.children[find_other(game, me.id, word) else fail Refusal { line: replies.unknown_name }]
+    named = find_other(game, me.id, word) else fail Refusal { line: replies.unknown_name }
     if voice.is_in_earshot(named.spot, me.spot) { return named }
     fail Refusal { line: replies.too_far_off(named) }
   }
