@@ -180,6 +180,8 @@ type Refusal { line: Text }
 // The child whom a player names, or else the nearest It who is chasing them, or else the nearest
 // child with something at stake.
 fn pick_in_earshot(game: Playground, me: Child, name: Str?) -> Child fails Refusal {
+  claim if succeeds { result.spot.steps_to(me.spot) <= 7 }
+
   if name is some(word) {
     named = find_other(game, me.id, word) else fail Refusal { line: replies.unknown_name }
     if voice.is_in_earshot(named.spot, me.spot) { return named }

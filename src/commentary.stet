@@ -54,6 +54,8 @@ pub fn recommend(advice: Advice) -> Text? {
 
 // The forecast and any advice, each on an indented line.
 pub fn outlook(book: Rulebook, reader: Child, other: Child) -> Text {
+  proved require voice.is_in_earshot(other.spot, reader.spot)
+
   ahead = forecast.between(book, reader, other) else return ""
   var text = "\n  {predict(ahead, other.name)}"
   if recommend(forecast.advise(book, reader, other)) is some(line) { text.add("\n  {line}") }

@@ -64,9 +64,8 @@ fn Point.new(
 }
 
 // The challenger gets their way only if every question has its usual answer.
-fn Point.favors_challenger(self, repeated: Rule, is_heard: Bool) -> Bool {
-  answer = if is_heard { @ruling.answer_with(repeated, @situation) } else { @ruling.answer() }
-  answer == @ruling.question.usual_answer
+fn Point.favors_challenger(self, repeated: Rule) -> Bool {
+  @ruling.answer_with(repeated, @situation) == @ruling.question.usual_answer
 }
 
 // Every question that the meeting could ask, since a repeat may bring on one that it doesn't yet.
@@ -82,8 +81,8 @@ fn list_points(book: Rulebook, me: Child, other: Child, is_out_of_breath: Bool) 
   }
 }
 
-fn favor_challenger(points: [Point], repeated: Rule, is_heard: Bool) -> Bool {
-  points.all(point => point.favors_challenger(repeated, is_heard))
+fn favor_challenger(points: [Point], repeated: Rule) -> Bool {
+  points.all(point => point.favors_challenger(repeated))
 }
 
 pub type Advice = nothing_at_stake | not_needed | repeat(Rule) | hopeless
@@ -121,7 +120,9 @@ pub spec fn repeat_leaves(
     }
 }
 
+// The other child has to be in earshot, since advice supposes that they'd hear the repeat.
 pub fn advise(book: Rulebook, me: Child, other: Child) -> Advice {
+  proved require is_in_earshot(other.spot, me.spot)
   claim (result is :nothing_at_stake) == not (challenges(me, other) or challenges(other, me))
   claim (result is :not_needed) == would_win(book, me, other)
 
@@ -169,12 +170,11 @@ pub fn advise(book: Rulebook, me: Child, other: Child) -> Advice {
   // real meeting, so it has to work with that too.
   with_breath = list_points(book, me, other, false)
   without_breath = list_points(book, me, other, true)
-  is_heard = is_in_earshot(me.spot, other.spot)
   turning = book.rules.filter(each => {
     left = me.breath - breath_needed(each.terms)
     me.knows(each.number) and left >= 0 and [left, left + child.breath_at_rest].all(breath => {
       points = if breath < child.out_of_breath_below { without_breath } else { with_breath }
-      favor_challenger(points, each, is_heard) == ahead.is_challenger
+      favor_challenger(points, each) == ahead.is_challenger
     })
   })
 
@@ -187,7 +187,6 @@ pub fn advise(book: Rulebook, me: Child, other: Child) -> Advice {
               == (favor_challenger(
                 if paid.breath < 30 { without_breath } else { with_breath },
                 each,
-                is_heard,
               ) == ahead.is_challenger)
           }
         }
@@ -213,13 +212,13 @@ proof fn point_foresees(
   question: Question,
   is_about_me: Bool,
 ) {
+  require is_in_earshot(other.spot, me.spot)
   require book.rules.has(repeated) and repeat_leaves(repeated, me, other, paid, told, regained)
 
   spec about = if is_about_me { paid } else { told }
   spec rest = if is_about_me { told } else { paid }
-  spec is_heard = is_in_earshot(me.spot, other.spot)
 
-  claim Point(book, question, about.situation(), me, other).favors_challenger(repeated, is_heard)
+  claim Point(book, question, about.situation(), me, other).favors_challenger(repeated)
     == not encounter.is_ruled(book, question, not question.usual_answer, about, rest)
 
   before = Dispute {
@@ -230,12 +229,7 @@ proof fn point_foresees(
   }
 
   after = encounter.dispute(question, about, rest)
-  if is_heard {
-    referee.one_more_shared_rule(book, before, after, repeated)
-  } else {
-    referee.unshared_rules_change_nothing(book, before, after)
-  }
-
+  referee.one_more_shared_rule(book, before, after, repeated)
   prove (referee.decide(book, after).answer() != question.usual_answer)
     == encounter.is_ruled(book, question, not question.usual_answer, about, rest)
 }
@@ -249,15 +243,13 @@ proof fn points_foresee(
   told: Child,
   regained: Int,
 ) {
+  require is_in_earshot(other.spot, me.spot)
   require book.rules.has(repeated) and repeat_leaves(repeated, me, other, paid, told, regained)
   require challenges(me, other) or challenges(other, me)
 
   claim would_win(book, paid, told)
-    == (favor_challenger(
-      list_points(book, me, other, paid.breath < 30),
-      repeated,
-      is_in_earshot(me.spot, other.spot),
-    ) == challenges(me, other))
+    == (favor_challenger(list_points(book, me, other, paid.breath < 30), repeated)
+      == challenges(me, other))
 
   if me.is_it() or other.is_it() {
     point_foresees(book, repeated, me, other, paid, told, regained, :can_tag, me.is_it())

@@ -140,6 +140,8 @@ pub fn look(game: Playground, viewer: Child) -> Text {
 
 // Compares what two children have heard, forecasts their meeting, and says how to turn it.
 pub fn ask(game: Playground, viewer: Child, other: Child) -> Text {
+  proved require voice.is_in_earshot(other.spot, viewer.spot)
+
   (mine, theirs) = (viewer.heard.value, other.heard.value)
   both = mine.count(number => theirs.has(number))
   tally = "Rules you've both heard: {both}. Only you: {mine.size - both}. Only {other.name}: {theirs.size - both}."

@@ -73,6 +73,8 @@ fn Playground.give_warnings(edit self, earlier_orders: [Order]) {
 }
 
 fn Playground.warn(edit self, quarry: Child, hunter: Child, is_near: Bool) {
+  proved require is_near == is_in_earshot(hunter.spot, quarry.spot)
+
   warning = Warning { hunter: hunter.id, quarry: quarry.id, is_near, tick: @now }
   if @warnings.any(each => each.holds_back(warning)) { return }
   @warnings.push(warning)
