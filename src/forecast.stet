@@ -1,4 +1,6 @@
 // The meeting that two children would have now, if they were within a step and neither had to wait.
+part forecast_lemmas
+
 import ./child { Child }
 import ./encounter { Verdict }
 import ./referee { Dispute, Ruling }
@@ -49,43 +51,80 @@ pub fn between(book: Rulebook, me: Child, other: Child) -> Forecast? {
   }
 }
 
-// How a question stands between two children. `situation` is that of the one whom it's about.
-data Point { situation: Situation, ruling: Ruling }
+pub type Advice = nothing_at_stake | not_needed | repeat(Rule) | hopeless
 
-fn Point.new(
+// The other child has to be in earshot, since advice supposes that they'd hear the repeat.
+pub fn advise(book: Rulebook, me: Child, other: Child) -> Advice {
+  proved require is_in_earshot(other.spot, me.spot)
+  claim (result is :nothing_at_stake) == not (challenges(me, other) or challenges(other, me))
+  claim (result is :not_needed) == would_win(book, me, other)
+  claim if result is :repeat(best) { can_repeat(best, book, me) }
+  claim if result is :repeat(best) { is_sure_to_work(best, book, me, other) }
+  claim overlooks_no_better_repeat(result, book, me, other)
+
+  ahead = between(book, me, other) else return :nothing_at_stake
+  if ahead.goes_my_way() { return :not_needed }
+  proof hurdles_stand_in_for_meetings(book, me, other)
+  turning = list_turning_rules(book, me, other, ahead.is_challenger)
+  best = turning.min_by(each => (breath_needed(each.terms), -each.number)) else return :hopeless
+  :repeat(best)
+}
+
+// The rules whose repeat I can afford, and that would make the meeting go my way. Even one that we
+// both know may do it, by leaving me out of breath. I get a tick's breath back before any real
+// meeting, so it has to work with that too.
+fn list_turning_rules(book: Rulebook, me: Child, other: Child, is_challenger: Bool) -> List<Rule> {
+  // There can be thousands of rules, so the meeting isn't settled afresh for each.
+  with_breath = list_hurdles(book, me, other, false)
+  without_breath = list_hurdles(book, me, other, true)
+  book.rules.filter(each => {
+    left = me.breath - breath_needed(each.terms)
+    me.knows(each.number) and left >= 0 and [left, left + child.breath_at_rest].all(breath => {
+      hurdles = if breath < child.out_of_breath_below { without_breath } else { with_breath }
+      challenger_wins_after(each, hurdles) == is_challenger
+    })
+  })
+}
+
+// A question that the challenger has to get past, such as whether they can tag. `ruling` is how it
+// stands before any repeat, and `situation` is that of the child whom it's about.
+data Hurdle { situation: Situation, ruling: Ruling }
+
+fn Hurdle.new(
   book: Rulebook,
   question: Question,
   situation: Situation,
   me: Child,
   other: Child,
-) -> Point {
+) -> Hurdle {
   dispute = Dispute { question, situation, heard: me.heard.value, other_heard: other.heard.value }
-  Point { situation, ruling: referee.decide(book, dispute) }
+  Hurdle { situation, ruling: referee.decide(book, dispute) }
 }
 
-// The challenger gets their way only if every question has its usual answer.
-fn Point.favors_challenger(self, repeated: Rule) -> Bool {
+// Every question's usual answer is the one that suits the challenger.
+fn Hurdle.is_cleared_after(self, repeated: Rule) -> Bool {
   @ruling.answer_with(repeated, @situation) == @ruling.question.usual_answer
 }
 
 // Every question that the meeting could ask, since a repeat may bring on one that it doesn't yet.
-fn list_points(book: Rulebook, me: Child, other: Child, is_out_of_breath: Bool) -> List<Point> {
+// `is_out_of_breath` says how the repeat would leave me.
+fn list_hurdles(book: Rulebook, me: Child, other: Child, is_out_of_breath: Bool) -> List<Hurdle> {
   mine = Situation { ..me.situation(), is_out_of_breath }
   theirs = other.situation()
   if me.is_it() {
-    [Point(book, :can_tag, mine, me, other), Point(book, :is_safe, theirs, me, other)]
+    [Hurdle(book, :can_tag, mine, me, other), Hurdle(book, :is_safe, theirs, me, other)]
   } else if other.is_it() {
-    [Point(book, :can_tag, theirs, me, other), Point(book, :is_safe, mine, me, other)]
+    [Hurdle(book, :can_tag, theirs, me, other), Hurdle(book, :is_safe, mine, me, other)]
   } else {
-    [Point(book, :keeps_ball, if mine.has_ball { mine } else { theirs }, me, other)]
+    [Hurdle(book, :keeps_ball, if mine.has_ball { mine } else { theirs }, me, other)]
   }
 }
 
-fn favor_challenger(points: [Point], repeated: Rule) -> Bool {
-  points.all(point => point.favors_challenger(repeated))
+fn challenger_wins_after(repeated: Rule, hurdles: [Hurdle]) -> Bool {
+  hurdles.all(hurdle => hurdle.is_cleared_after(repeated))
 }
 
-pub type Advice = nothing_at_stake | not_needed | repeat(Rule) | hopeless
+// The rest of this file says what the claims of `advise` mean.
 
 // All that a meeting looks at is the same, apart from breath and what the child has heard.
 spec fn stands_like(now: Child, was: Child) -> Bool {
@@ -120,31 +159,30 @@ pub spec fn repeat_leaves(
     }
 }
 
-// The other child has to be in earshot, since advice supposes that they'd hear the repeat.
-pub fn advise(book: Rulebook, me: Child, other: Child) -> Advice {
-  proved require is_in_earshot(other.spot, me.spot)
-  claim (result is :nothing_at_stake) == not (challenges(me, other) or challenges(other, me))
-  claim (result is :not_needed) == would_win(book, me, other)
+spec fn can_repeat(known: Rule, book: Rulebook, me: Child) -> Bool {
+  book.rules.has(known) and me.knows(known.number) and price(known.terms) <= me.breath
+}
 
-  // The advised repeat is one that I can make.
-  claim if result is :repeat(best) {
-    book.rules.has(best) and me.knows(best.number) and price(best.terms) <= me.breath
-  }
-
-  // It works, and goes on working whatever breath the next tick gives me.
-  claim every paid: Child {
+// The repeat turns the meeting, and goes on doing so whatever breath the next tick gives me.
+spec fn is_sure_to_work(repeated: Rule, book: Rulebook, me: Child, other: Child) -> Bool {
+  every paid: Child {
     every told: Child {
       every regained in 0..=3 {
-        if result is :repeat(best) and repeat_leaves(best, me, other, paid, told, regained) {
-          would_win(book, paid, told)
-        }
+        if repeat_leaves(repeated, me, other, paid, told, regained) { would_win(book, paid, told) }
       }
     }
   }
+}
 
-  // If any repeat would turn the meeting, both at once and with 3 more breath, the cheapest is
-  // advised, and then the newest.
-  claim every paid: Child {
+// If any repeat would turn the meeting, both at once and with 3 more breath, the cheapest is
+// advised, and then the newest.
+spec fn overlooks_no_better_repeat(
+  advice: Advice,
+  book: Rulebook,
+  me: Child,
+  other: Child,
+) -> Bool {
+  every paid: Child {
     every rested: Child {
       every told: Child {
         every each in book.rules {
@@ -152,119 +190,13 @@ pub fn advise(book: Rulebook, me: Child, other: Child) -> Advice {
               and would_win(book, paid, told)
               and repeat_leaves(each, me, other, rested, told, 3)
               and would_win(book, rested, told) {
-            result is not :hopeless
-              and if result is :repeat(best) {
+            advice is not :hopeless
+              and if advice is :repeat(best) {
                 (price(best.terms), each.number) <= (price(each.terms), best.number)
               }
           }
         }
       }
     }
-  }
-
-  ahead = between(book, me, other) else return :nothing_at_stake
-  if ahead.goes_my_way() { return :not_needed }
-
-  // There can be thousands of rules, so the meeting isn't settled afresh for each. Even one that
-  // they both know may turn it, by leaving me out of breath. I get a tick's breath back before any
-  // real meeting, so it has to work with that too.
-  with_breath = list_points(book, me, other, false)
-  without_breath = list_points(book, me, other, true)
-  turning = book.rules.filter(each => {
-    left = me.breath - breath_needed(each.terms)
-    me.knows(each.number) and left >= 0 and [left, left + child.breath_at_rest].all(breath => {
-      points = if breath < child.out_of_breath_below { without_breath } else { with_breath }
-      favor_challenger(points, each) == ahead.is_challenger
-    })
-  })
-
-  prove every paid: Child {
-    every told: Child {
-      every each in book.rules {
-        every regained in 0..=3 {
-          if repeat_leaves(each, me, other, paid, told, regained) {
-            would_win(book, paid, told)
-              == (favor_challenger(
-                if paid.breath < 30 { without_breath } else { with_breath },
-                each,
-              ) == ahead.is_challenger)
-          }
-        }
-      }
-    }
-  } by {
-    points_foresee(book, each, me, other, paid, told, regained)
-  }
-
-  best = turning.min_by(each => (breath_needed(each.terms), -each.number)) else return :hopeless
-  :repeat(best)
-}
-
-// A point foresees how its question would be ruled after a repeat.
-proof fn point_foresees(
-  book: Rulebook,
-  repeated: Rule,
-  me: Child,
-  other: Child,
-  paid: Child,
-  told: Child,
-  regained: Int,
-  question: Question,
-  is_about_me: Bool,
-) {
-  require is_in_earshot(other.spot, me.spot)
-  require book.rules.has(repeated) and repeat_leaves(repeated, me, other, paid, told, regained)
-
-  spec about = if is_about_me { paid } else { told }
-  spec rest = if is_about_me { told } else { paid }
-
-  claim Point(book, question, about.situation(), me, other).favors_challenger(repeated)
-    == not encounter.is_ruled(book, question, not question.usual_answer, about, rest)
-
-  before = Dispute {
-    question,
-    situation: about.situation(),
-    heard: me.heard.value,
-    other_heard: other.heard.value,
-  }
-
-  after = encounter.dispute(question, about, rest)
-  referee.one_more_shared_rule(book, before, after, repeated)
-  prove (referee.decide(book, after).answer() != question.usual_answer)
-    == encounter.is_ruled(book, question, not question.usual_answer, about, rest)
-}
-
-proof fn points_foresee(
-  book: Rulebook,
-  repeated: Rule,
-  me: Child,
-  other: Child,
-  paid: Child,
-  told: Child,
-  regained: Int,
-) {
-  require is_in_earshot(other.spot, me.spot)
-  require book.rules.has(repeated) and repeat_leaves(repeated, me, other, paid, told, regained)
-  require challenges(me, other) or challenges(other, me)
-
-  claim would_win(book, paid, told)
-    == (favor_challenger(list_points(book, me, other, paid.breath < 30), repeated)
-      == challenges(me, other))
-
-  if me.is_it() or other.is_it() {
-    point_foresees(book, repeated, me, other, paid, told, regained, :can_tag, me.is_it())
-    point_foresees(book, repeated, me, other, paid, told, regained, :is_safe, other.is_it())
-  } else {
-    point_foresees(
-      book,
-      repeated,
-      me,
-      other,
-      paid,
-      told,
-      regained,
-      :keeps_ball,
-      me.ball is not none,
-    )
   }
 }
