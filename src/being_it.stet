@@ -2,7 +2,7 @@
 part of playground
 
 const its = 3  // One couldn't cover so much ground.
-const longest_turn_as_it = 90 * minute / 60
+const longest_turn_as_it = 90 * second
 
 spec fn Playground.it_count(self) -> Int { @children.count(each => each.is_it()) }
 
@@ -43,7 +43,7 @@ fn is_tired(one: Child, now: Int) -> Bool {
 fn Playground.relieve_tired_its(edit self) {
   claim if (old self).is_going() { @is_going() }
 
-  // A turn as It ends after 90 seconds, and no sooner.
+  // A turn as It ends after 90 seconds, which is 180 ticks, and no sooner.
   claim @children.size == old @children.size and every i in 0..@children.size {
     if (old self).is_going() and (old @children)[i].it_since is some(since) {
       if @now - since < 180 { @children[i].it_since == since } else { not @children[i].is_it() }

@@ -2,10 +2,14 @@
 import ./ground { Direction, Place, Spot }
 import ./rule { Gait, Situation }
 import ./rulebook { Number }
+import ./ticks { second }
 
 pub const full_breath = 100
 pub const out_of_breath_below = 30
 pub const breath_at_rest = 3  // what a tick gives a child who stands still
+
+// A new It counts to three, so that the others can get away.
+const count_to_three = 3 * second
 
 pub type Breath = Int where 0 <= it <= full_breath
 
@@ -71,10 +75,9 @@ pub fn Child.is_hunting(self, other: Child) -> Bool {
   @is_it() and @order == :chase(other.id) and not other.is_it()
 }
 
-// A new It counts to three, so that the others can get away.
 pub fn Child.become_it(edit self, now: Int) {
   @it_since = now
-  @stuck_until = now + 6
+  @stuck_until = now + count_to_three
 }
 
 pub fn Child.is_stuck(self, now: Int) -> Bool { now < @stuck_until }

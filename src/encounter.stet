@@ -3,6 +3,10 @@ import ./child { Child }
 import ./referee { Dispute, Ruling }
 import ./rule { Question, Situation }
 import ./rulebook { Number, Rulebook }
+import ./ticks { second }
+
+// A child who loses a ball can't move for this long.
+const snatcher_head_start = 2 * second
 
 pub type Outcome = tagged | cannot_tag | safe | ball_taken | ball_kept
 
@@ -166,7 +170,7 @@ pub fn try_snatch(book: Rulebook, edit snatcher: Child, edit holder: Child, now:
   verdict = settle(book, snatcher, holder)
   if verdict.outcome == :ball_taken {
     snatcher.ball = holder.ball.take()
-    holder.stuck_until = now + 4  // This gives the snatcher a head start.
+    holder.stuck_until = now + snatcher_head_start
   }
 
   verdict

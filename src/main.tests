@@ -1,6 +1,7 @@
 // These tests run the real main on a simulated network and clock.
 import tasks
 import server/scenarios { Checkpoint, checkpoint, close, send_sigterm, wait, write_bytes }
+import ./ticks
 
 with scenarios
 
@@ -19,7 +20,7 @@ fn join(name: Str) { expect send(name, "{name}\n").contains("Welcome") }
 
 // Waits until a new player at the gate has this much breath, and skips what they were told.
 fn rest(name: Str, breath: Int) {
-  wait(playground.tick_length * breath.ceil_div(3))
+  wait(ticks.tick_length * breath.ceil_div(3))
   _ = send(name, "")
 }
 

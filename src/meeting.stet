@@ -2,7 +2,7 @@
 part of playground
 
 // The same two children don't meet again this soon, which also rules out tag-backs.
-const ticks_between_meetings = 12
+const ticks_between_meetings = 6 * second
 const points_for_conquest = 3
 
 data Meeting { a: Id, b: Id, tick: Int }

@@ -112,7 +112,7 @@ test "a command leaves a player in the gait that the next tick's meetings would 
   scene.teach(["Ann", "Bob"], "anyone is safe")
   for west in [2, 4] { scene.put_loose_ball(scene.by_ann(west: west, south: 2)) }
   for Leg { steer, is_stunned, ticks } in legs {
-    if is_stunned { scene.child("Ann").stuck_until = scene.game.now + 4 }
+    if is_stunned { scene.child("Ann").stuck_until = scene.game.now + 2 * second }
     scene.wait(ticks)
     order = scene.child("Ann").order
     _ = scene.say("Ann", steer.line)

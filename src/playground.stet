@@ -12,10 +12,8 @@ import ./ground { Direction, Place, Spot }
 import ./referee { Ruling }
 import ./rule { Condition, Fact, Gait, Question, Situation, Surface, Terms, mean_the_same }
 import ./rulebook { Number, Rule, Rulebook }
+import ./ticks { minute, second }
 import ./voice { breath_needed, earshot, is_in_earshot, price }
-
-pub const tick_length = 500ms
-const minute = 120  // in ticks
 
 pub data Notice { to: Id, line: Text }
 

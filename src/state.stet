@@ -4,6 +4,7 @@ import shared_state { SharedState, Table, Tx, Visitor }
 import tasks
 import ./child { Id, Name }
 import ./playground { Playground }
+import ./ticks
 
 pub const max_outbox_size = 64 << 10  // A player who falls further behind is disconnected.
 pub const output_added = tasks.Notify.new()
@@ -54,7 +55,7 @@ pub fn State.take_outbox(edit self, id: Id) -> Outbox {
 
 // Runs the game until the server stops. A tick that panics is dropped, and the next is tried.
 pub fn keep_playing() {
-  while tasks.sleep(playground.tick_length) is :woke {
+  while tasks.sleep(ticks.tick_length) is :woke {
     tasks.isolated(() => {
       shared_state.change(Shared, (shared, tx) => shared.play(edit tx, game => game.tick()))
     }) catch why {

@@ -2,6 +2,7 @@
 import ./child { Ball }
 import ./playground { Scene }
 import ./scenes { ann_alone, pair_apart, stand_off, uneven_stand_off }
+import ./ticks { second }
 
 test "look shows the ground nearby, and all that rules can ask about those in earshot" {
   var scene = ann_alone()
@@ -123,7 +124,7 @@ test "trace shows who has heard a rule at each place, and shows its author where
   scene.make_it("Bob")
   for place in [Place.lawn, Place.meadow] {
     for name in ["Bob", "Dan"] { scene.child(name).spot = place.middle() }
-    scene.wait(12)  // They can then meet again.
+    scene.wait(6 * second)  // They can then meet again.
   }
 
   scene.child("Dan").spot = Place.gate.middle()

@@ -1,7 +1,7 @@
 // Tells players that It is after them.
 part of playground
 
-const ticks_between_warnings = minute / 4
+const ticks_between_warnings = 15 * second
 
 // `is_near` says that It was in earshot, so that the warning had a forecast.
 data Warning { hunter: Id, quarry: Id, is_near: Bool, tick: Int }
@@ -12,7 +12,7 @@ fn Warning.holds_back(self, next: Warning) -> Bool {
   @quarry == next.quarry and @is_near == next.is_near and (@hunter == next.hunter or not @is_near)
 }
 
-// The player has had a warning of this It in earshot, in the last 15 seconds.
+// The player has had a warning of this It in earshot, in the last 15 seconds, which is 30 ticks.
 spec fn Playground.has_warned(self, quarry: Id, hunter: Id) -> Bool {
   any each in @warnings {
     each.quarry == quarry and each.hunter == hunter and each.is_near and @now - each.tick < 30

@@ -54,15 +54,15 @@ test "a computer-run It warns a player, and catches one who only stands there" {
 }
 
 test "a player is warned when It sets off, and once more, with advice, when It is in earshot" {
-  (start, first, second) = each((0, 19, 7), (1, 19, 7), (2, 18, 6))
+  (start, far, near) = each((0, 19, 7), (1, 19, 7), (2, 18, 6))
   var scene = stand_off(20, computer)
   scene.teach(["Ann"], "anyone is safe")
   scene.game.now = start  // It takes two steps in every third tick.
   scene.wait(1)
-  expect scene.read("Ann") == "Bob is It, and is after you! ({first} steps east)"
-  expect scene.await_bob() == second
+  expect scene.read("Ann") == "Bob is It, and is after you! ({far} steps east)"
+  expect scene.await_bob() == near
   expect scene.read("Ann")
-    == "Bob is It, and is after you! ({second} steps east)\n  Bob {tag_and_advice}"
+    == "Bob is It, and is after you! ({near} steps east)\n  Bob {tag_and_advice}"
   expect scene.say("Ann", "insist").starts_with("You repeat rule 1,")
   scene.wait(6)
   expect scene.read("Ann").starts_with("Bob catches you, but you're safe.")
