@@ -3,19 +3,16 @@ part of playground
 
 const ticks_between_warnings = 15 * second
 
-// `is_near` says that It was in earshot, so that the warning had a forecast.
-data Warning { hunter: Id, quarry: Id, is_near: Bool, tick: Int }
+// A warning of an It in earshot has a forecast, and each It gets their own. A warning from afar is
+// one line, and stands for any It who is further off.
+type WarningKind = in_earshot(hunter: Id) | from_afar
 
-// A warning in earshot is held back only by another of the same It. One from further off is held
-// back by any other from further off.
-fn Warning.holds_back(self, next: Warning) -> Bool {
-  @quarry == next.quarry and @is_near == next.is_near and (@hunter == next.hunter or not @is_near)
-}
+data Warning { quarry: Id, kind: WarningKind, tick: Int }
 
 // The player has had a warning of this It in earshot, in the last 15 seconds, which is 30 ticks.
 spec fn Playground.has_warned(self, quarry: Id, hunter: Id) -> Bool {
   any each in @warnings {
-    each.quarry == quarry and each.hunter == hunter and each.is_near and @now - each.tick < 30
+    each.quarry == quarry and each.kind == :in_earshot(hunter) and @now - each.tick < 30
   }
 }
 
@@ -66,19 +63,27 @@ fn Playground.give_warnings(edit self, earlier_orders: [Order]) {
 
     hunter = @children[at]
     quarry = @children.first_where(each => hunter.is_hunting(each)) else continue
-    is_near = is_in_earshot(quarry.spot, hunter.spot)
+    if quarry.mind != :player { continue }
     has_set_off = hunter.mind != :player and hunter.order != earlier_orders[at]
-    if quarry.mind == :player and (is_near or has_set_off) { @warn(quarry, hunter, is_near) }
+    if is_in_earshot(hunter.spot, quarry.spot) {
+      @warn(quarry, hunter, :in_earshot(hunter.id))
+    } else if has_set_off {
+      @warn(quarry, hunter, :from_afar)
+    }
   }
 }
 
-fn Playground.warn(edit self, quarry: Child, hunter: Child, is_near: Bool) {
-  proved require is_near == is_in_earshot(hunter.spot, quarry.spot)
+// Does nothing if the player has had a warning of that kind lately.
+fn Playground.warn(edit self, quarry: Child, hunter: Child, kind: WarningKind) {
+  proved require kind == :from_afar or is_in_earshot(hunter.spot, quarry.spot)
 
-  warning = Warning { hunter: hunter.id, quarry: quarry.id, is_near, tick: @now }
-  if @warnings.any(each => each.holds_back(warning)) { return }
-  @warnings.push(warning)
-  outlook: Text = if is_near { commentary.outlook(@book.value, quarry, hunter) } else { "" }
+  if @warnings.any(each => each.quarry == quarry.id and each.kind == kind) { return }
+  @warnings.push(Warning { quarry: quarry.id, kind, tick: @now })
+  outlook: Text = match kind {
+    :in_earshot(_) => commentary.outlook(@book.value, quarry, hunter)
+    :from_afar => ""
+  }
+
   @tell(
     quarry.id,
     "{hunter.name} is It, and is after you! ({quarry.spot.bearing_of(hunter.spot)}){outlook}",
