@@ -183,7 +183,7 @@ pub fn Playground.tick(edit self) {
   @now += 1
   @call_a_child_home()
   @relieve_tired_its()
-  earlier_orders = @children.map(each => each.order)
+  earlier_chases = @list_chases()  // This is only for spotting an It who sets off in this tick.
   spec start = self
   for at in 0..@children.size {
     invariant @forgets_nothing_of(old self)
@@ -206,6 +206,6 @@ pub fn Playground.tick(edit self) {
     prove @forgets_nothing_of(thought)
   }
 
-  @give_warnings(earlier_orders)
+  @give_warnings(earlier_chases)
   @hold_meetings()
 }

@@ -44,9 +44,19 @@ spec fn Playground.has_sent_warnings_since(self, earlier: Playground) -> Bool {
   }
 }
 
-// This waits until everybody has moved, or a warning could be stale before it was sent.
-// `earlier_orders` has each child's order from before the tick.
-fn Playground.give_warnings(edit self, earlier_orders: [Order]) {
+data Chase { hunter: Id, quarry: Id }
+
+// Whom each It is chasing.
+fn Playground.list_chases(self) -> List<Chase> {
+  @children.filter_map(each => {
+    :chase(quarry) = each.order else return none
+    if each.is_it() { Chase { hunter: each.id, quarry } } else { none }
+  })
+}
+
+// This waits until everybody has moved, or a warning could be stale before it was sent. An It has
+// just set off if their chase isn't among `earlier_chases`.
+fn Playground.give_warnings(edit self, earlier_chases: [Chase]) {
   claim @has_warned_everyone() and @has_sent_warnings_since(old self)
 
   now = @now
@@ -64,10 +74,10 @@ fn Playground.give_warnings(edit self, earlier_orders: [Order]) {
     hunter = @children[at]
     quarry = @children.first_where(each => hunter.is_hunting(each)) else continue
     if quarry.mind != :player { continue }
-    has_set_off = hunter.mind != :player and hunter.order != earlier_orders[at]
+    has_set_off = not earlier_chases.has(Chase { hunter: hunter.id, quarry: quarry.id })
     if is_in_earshot(hunter.spot, quarry.spot) {
       @warn(quarry, hunter, :in_earshot(hunter.id))
-    } else if has_set_off {
+    } else if has_set_off and hunter.mind != :player {
       @warn(quarry, hunter, :from_afar)
     }
   }
