@@ -69,7 +69,7 @@ fn Playground.deliver_ball(edit self, at: Int) {
   if carrier.is_it() or not goal.covers(carrier.spot) { return }
   carrier.ball = none
   carrier.score += points_for_ball
-  if carrier.order == :fetch { carrier.order = :stay }
+  if carrier.order == :fetch { carrier.change_order_after_move(:stay) }
   (id, score) = (carrier.id, carrier.score)
   @tell(id, "You get the ball to the {goal.name}! +{points_for_ball}, for a score of {score}.")
   @throw_in_ball()

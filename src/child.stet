@@ -80,6 +80,11 @@ pub fn Child.become_it(edit self, now: Int) {
   @stuck_until = now + count_to_three
 }
 
+// Changes the order of a child who has already moved in this tick. Unlike `Playground.give_order`,
+// it leaves the gait alone, because the tick's breath and meetings go by how the child did move. So
+// one who has just run to a place still counts as running, until their next move or order.
+pub fn Child.change_order_after_move(edit self, order: Order) { @order = order }
+
 pub fn Child.is_stuck(self, now: Int) -> Bool { now < @stuck_until }
 
 pub fn Child.gait(self) -> Gait {

@@ -35,6 +35,8 @@ spec fn Playground.is_no_fresher_than(self, earlier: Playground) -> Bool {
   }
 }
 
+// This sets the child's order directly, since they move straight afterward, and that sets their
+// gait.
 fn Playground.think(edit self, at: Int) {
   proved require 0 <= at < @children.size and @children[at].mind != :player
   claim @is_no_fresher_than(old self)

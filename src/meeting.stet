@@ -153,8 +153,9 @@ fn Playground.meet(edit self, at: Int, other: Int) {
   })
 
   match verdict.outcome {
-    :tagged => @children[at].order = :flee
-    :ball_taken if challenger.order == :chase(defender.id) => @children[at].order = :fetch
+    :tagged => @children[at].change_order_after_move(:flee)
+    :ball_taken if challenger.order == :chase(defender.id) =>
+      @children[at].change_order_after_move(:fetch)
     :ball_taken | :ball_kept | :cannot_tag | :safe => {}
   }
 

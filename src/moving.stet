@@ -1,6 +1,8 @@
 // How children carry out their orders.
 part of playground
 
+// This is for a command, which comes between ticks. The gait follows at once, so that a forecast
+// goes by what the player has just asked for.
 pub fn Playground.give_order(edit self, id: Id, order: Order) {
   at = @position_of(id)
   @children[at].order = order
@@ -13,8 +15,8 @@ pub fn Playground.set_hopping(edit self, id: Id, is_hopping: Bool) {
   @take_up_gait(at, @now + 1)
 }
 
-// A child is on the move if their order has a step for them in that tick. A command comes between
-// ticks, so it looks to the next.
+// A child is on the move if their order has a step for them in that tick. A command looks to the
+// next one.
 fn Playground.take_up_gait(edit self, at: Int, tick: Int) {
   @children[at].is_moving = @next_step(@children[at], tick) is not none
 }
@@ -64,7 +66,7 @@ fn Playground.move(edit self, at: Int) {
   }
 
   if @ending(@children[at]) is some(line) {
-    @children[at].order = :stay
+    @children[at].change_order_after_move(:stay)
     @tell(@children[at].id, line)
   }
 }
