@@ -143,46 +143,50 @@ fn Playground.meet(edit self, at: Int, other: Int) {
 
   claim @has_no_new_hunter(old self)
 
+  // All that's said and scored goes by the two children as they were when they met.
   (challenger, defender) = (copy @children[at], copy @children[other])
-  verdict = @children.edit_two(at, other, (a, b) => {
-    if a.is_it() {
-      encounter.try_tag(@book.value, edit a, edit b, @now)
-    } else {
-      encounter.try_snatch(@book.value, edit a, edit b, @now)
-    }
-  })
-
-  match verdict.outcome {
-    :tagged => @children[at].change_order_after_move(:flee)
-    :ball_taken if challenger.order == :chase(defender.id) =>
-      @children[at].change_order_after_move(:fetch)
-    :ball_taken | :ball_kept | :cannot_tag | :safe => {}
-  }
-
-  prove @has_no_new_hunter(old self)
-  @meetings.push(Meeting { a: challenger.id, b: defender.id, tick: @now })
+  verdict = @settle_meeting(at, other)
   @announce(verdict, challenger, defender)
 
   // The claim holds here, and scoring and protesting leave it so.
-  spec announced = self
   prove encounter.settles(verdict, book, a, b)
   prove @shows_outcome(verdict.outcome, old self, at, other)
   prove @has_told(a, commentary.explain(book, verdict, a, b, true), old @notices.size)
   prove @has_told(b, commentary.explain(book, verdict, a, b, false), old @notices.size)
 
-  for ruling in verdict.rulings {
-    invariant @stands_as(announced) and announced.notices.is_prefix_of(@notices)
-
-    @credit_author(ruling, challenger, defender)
-  }
-
-  deciding = verdict.deciding_ruling()
-  about = if deciding.question.is_about_challenger() { challenger } else { defender }
-  loser = if verdict.outcome.favors_challenger() { defender } else { challenger }
-  @protest(loser.id, deciding, about.situation())
+  @credit_authors(verdict, challenger, defender)
+  @let_loser_protest(verdict, challenger, defender)
   prove @shows_outcome(verdict.outcome, old self, at, other)
   prove @has_told(a, commentary.explain(book, verdict, a, b, true), old @notices.size)
   prove @has_told(b, commentary.explain(book, verdict, a, b, false), old @notices.size)
+}
+
+// Carries out the tag or the grab, and starts the pause before the two can meet again.
+fn Playground.settle_meeting(edit self, at: Int, other: Int) -> Verdict {
+  proved require 0 <= at < @children.size and 0 <= other < @children.size
+  proved require @are_due_to_meet(@children[at], @children[other])
+
+  @meetings.push(Meeting { a: @children[at].id, b: @children[other].id, tick: @now })
+  @children.edit_two(at, other, (challenger, defender) => {
+    verdict = if challenger.is_it() {
+      encounter.try_tag(@book.value, edit challenger, edit defender, @now)
+    } else {
+      encounter.try_snatch(@book.value, edit challenger, edit defender, @now)
+    }
+
+    challenger.change_order_after_move(next_order(challenger.order, verdict.outcome, defender.id))
+    verdict
+  })
+}
+
+// A tagger runs for it, and a child who gets the ball that they were chasing carries it to its
+// goal.
+fn next_order(order: Order, outcome: Outcome, defender: Id) -> Order {
+  match outcome {
+    :tagged => :flee
+    :ball_taken if order == :chase(defender) => :fetch
+    :ball_taken | :ball_kept | :cannot_tag | :safe => order
+  }
 }
 
 fn Playground.announce(edit self, verdict: Verdict, challenger: Child, defender: Child) {
@@ -211,8 +215,18 @@ fn Playground.announce(edit self, verdict: Verdict, challenger: Child, defender:
   }
 }
 
-// A player scores the first time that their rule decides other children's meeting at each place,
-// so it pays to get a rule carried far.
+fn Playground.credit_authors(edit self, verdict: Verdict, challenger: Child, defender: Child) {
+  claim @stands_as(old self)
+
+  for ruling in verdict.rulings {
+    invariant @stands_as(old self) and (old @notices).is_prefix_of(@notices)
+
+    @credit_author(ruling, challenger, defender)
+  }
+}
+
+// A player scores when their rule overturns the usual outcome of other children's meeting, or beats
+// another rule there. It scores once at each place, so it pays to get a rule carried far.
 fn Playground.credit_author(edit self, ruling: Ruling, challenger: Child, defender: Child) {
   claim @stands_as(old self)
 
@@ -231,4 +245,13 @@ fn Playground.credit_author(edit self, ruling: Ruling, challenger: Child, defend
     id,
     "Word has reached the {place.name}: your rule {winner.number} prevails between {challenger.name} and {defender.name}. +{points_for_conquest}, for a score of {score}.",
   )
+}
+
+fn Playground.let_loser_protest(edit self, verdict: Verdict, challenger: Child, defender: Child) {
+  claim @stands_as(old self)
+
+  deciding = verdict.deciding_ruling()
+  about = if deciding.question.is_about_challenger() { challenger } else { defender }
+  loser = if verdict.outcome.favors_challenger() { defender } else { challenger }
+  @protest(loser.id, deciding, about.situation())
 }

@@ -50,6 +50,7 @@ pub type Playground {
     shout,
     repeat_at_random,
     protest,
+    let_loser_protest,
     think,
     meet,
     hold_meetings,
