@@ -169,6 +169,15 @@ pub fn Playground.shout(edit self, id: Id, said: Utterance) -> Shout fails TooLi
     }
   }
 
+  // Repeating a rule that the child knows teaches nothing else.
+  claim every teller in old @children {
+    every known in (old self).book.rules {
+      if teller.id == id and teller.knows(known.number) and known.utterance() == said {
+        @has_only_retold(old self, teller)
+      }
+    }
+  }
+
   shout = @spread(@position_of(id), said)
   line =
     "{@child(id).name} {if shout.is_new { "shouts" } else { "repeats" }} {shout.rule.quoted()}."
@@ -189,6 +198,12 @@ pub fn Playground.shout(edit self, id: Id, said: Utterance) -> Shout fails TooLi
 
 // `ask` would advise this repeat.
 fn Playground.is_advised(self, me: Child, known: Rule) -> Bool {
+  claim result == any other in @children {
+    other.spot.steps_to(me.spot) <= 7
+      and forecast.advise(@book.value, me, other) is :repeat(best)
+      and best.number == known.number
+  }
+
   @any_in_earshot(me.spot, other => {
     forecast.advise(@book.value, me, other) is :repeat(best) and best.number == known.number
   })
