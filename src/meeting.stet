@@ -218,11 +218,7 @@ fn Playground.announce(edit self, verdict: Verdict, challenger: Child, defender:
 fn Playground.credit_authors(edit self, verdict: Verdict, challenger: Child, defender: Child) {
   claim @stands_as(old self)
 
-  for ruling in verdict.rulings {
-    invariant @stands_as(old self) and (old @notices).is_prefix_of(@notices)
-
-    @credit_author(ruling, challenger, defender)
-  }
+  for ruling in verdict.rulings { @credit_author(ruling, challenger, defender) }
 }
 
 // A player scores when their rule overturns the usual outcome of other children's meeting, or beats
