@@ -58,8 +58,7 @@ fn Playground.think(edit self, at: Int) {
 // The chance in each tick. A rule takes a minute or two to get round, which leaves time to meet
 // children who haven't heard it. Players are told sooner, so that they can join in.
 fn Playground.urge_to_repeat(self, teller: Child) -> F64 {
-  is_near_player = @any_in_earshot(teller.spot, each => each.mind == :player)
-  if is_near_player { 0.04 } else { 0.015 }
+  if @has_player_in_earshot(teller.spot) { 0.04 } else { 0.015 }
 }
 
 // Children go by the rules that they've heard, and find out too late who else hasn't.

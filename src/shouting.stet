@@ -16,6 +16,11 @@ pub fn Playground.any_in_earshot(self, spot: Spot, is_wanted: fn(Child) -> Bool)
   @children.any(each => is_in_earshot(each.spot, spot) and is_wanted(each))
 }
 
+// Every tick asks this many times, and it's quicker to rule a child out by their mind first.
+fn Playground.has_player_in_earshot(self, spot: Spot) -> Bool {
+  @children.any(each => each.mind == :player and is_in_earshot(each.spot, spot))
+}
+
 fn Playground.ids_in_earshot(self, spot: Spot) -> List<Id> {
   @children_in_earshot(spot).map(each => each.id)
 }
