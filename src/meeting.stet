@@ -124,23 +124,30 @@ spec fn Playground.has_told(self, reader: Child, line: Text, since: Int) -> Bool
   }
 }
 
+// The verdict follows from the rules that both knew, is what has happened, and is what both have
+// been told.
+spec fn Playground.has_met_with(
+  self,
+  verdict: Verdict,
+  earlier: Playground,
+  at: Int,
+  other: Int,
+) -> Bool {
+  (book, a, b) = (earlier.book.value, earlier.children[at], earlier.children[other])
+  encounter.settles(verdict, book, a, b)
+    and @shows_outcome(verdict.outcome, earlier, at, other)
+    and @has_told(a, commentary.explain(book, verdict, a, b, true), earlier.notices.size)
+    and @has_told(b, commentary.explain(book, verdict, a, b, false), earlier.notices.size)
+}
+
 fn Playground.meet(edit self, at: Int, other: Int) {
   proved require 0 <= at < @children.size and 0 <= other < @children.size
   proved require @are_due_to_meet(@children[at], @children[other])
 
+  // The order of these claims matters to the prover. Keep `has_no_new_hunter` last, since the
+  // search is longer when it comes earlier, and may then reach its limit.
   claim @it_count() == (old self).it_count() and @computer_count() == (old self).computer_count()
-
-  // One verdict follows from the rules that both knew, is what happens, and is what both are told.
-  spec book = (old self).book.value
-  spec a = (old @children)[at]
-  spec b = (old @children)[other]
-  claim any settled: Verdict {
-    encounter.settles(settled, book, a, b)
-      and @shows_outcome(settled.outcome, old self, at, other)
-      and @has_told(a, commentary.explain(book, settled, a, b, true), old @notices.size)
-      and @has_told(b, commentary.explain(book, settled, a, b, false), old @notices.size)
-  }
-
+  claim any settled: Verdict { @has_met_with(settled, old self, at, other) }
   claim @has_no_new_hunter(old self)
 
   // All that's said and scored goes by the two children as they were when they met.
@@ -149,16 +156,10 @@ fn Playground.meet(edit self, at: Int, other: Int) {
   @announce(verdict, challenger, defender)
 
   // The claim holds here, and scoring and protesting leave it so.
-  prove encounter.settles(verdict, book, a, b)
-  prove @shows_outcome(verdict.outcome, old self, at, other)
-  prove @has_told(a, commentary.explain(book, verdict, a, b, true), old @notices.size)
-  prove @has_told(b, commentary.explain(book, verdict, a, b, false), old @notices.size)
-
+  prove @has_met_with(verdict, old self, at, other)
   @credit_authors(verdict, challenger, defender)
   @let_loser_protest(verdict, challenger, defender)
-  prove @shows_outcome(verdict.outcome, old self, at, other)
-  prove @has_told(a, commentary.explain(book, verdict, a, b, true), old @notices.size)
-  prove @has_told(b, commentary.explain(book, verdict, a, b, false), old @notices.size)
+  prove @has_met_with(verdict, old self, at, other)
 }
 
 // Carries out the tag or the grab, and starts the pause before the two can meet again.
