@@ -255,6 +255,37 @@ test "players who ask, insist and trace at once each get their own answers, and 
   })
 }
 
+test "the example in README.md runs as shown" {
+  delay = each(-500ms, 0s, 500ms)  // The server may start a little sooner or later.
+  scenarios.run(main, settings: ["--listen", "127.0.0.1:8090", "--seed", "5298"], () => {
+    start = checkpoint()
+    wait_until(start, 1s + delay)
+    join("Ann")
+    var transcript = ""
+    for (time, line) in [
+      (24s, "shout anyone standing still is safe"),
+      (39s, "insist"),
+      (42s, "quit"),
+    ] {
+      wait_until(start, time + delay)
+      transcript.add(send("Ann", "{line}\n"))
+    }
+
+    expect transcript.lines()
+      == """
+        You shout rule 1, "anyone standing still is safe". Nobody is in earshot. Breath: 60.
+        Jude is It, and is after you! (10 steps northeast)
+        Jude is It, and is after you! (7 steps northeast)
+          Jude would tag you.
+          To turn it: repeat 1 (40 breath).
+        You repeat rule 1, "anyone standing still is safe". It's news to Jude. Breath: 60.
+        Jude catches you, but you're safe.
+          What prevails is rule 1, "anyone standing still is safe", which you both know.
+        You go home. Bye!
+        """.lines()
+  })
+}
+
 test "a shutdown says goodbye, and doesn't wait for a player" {
   with_server(() => {
     join("ann")
