@@ -4,6 +4,7 @@ part of playground
 // The children who would hear a shout from this spot, including any who is standing on it.
 pub fn Playground.children_in_earshot(self, spot: Spot) -> List<read Child> {
   var near = List<read Child>()
+  near.reserve(@children.size)
   for each in @children {
     if is_in_earshot(each.spot, spot) { near.push(each) }
   }
